@@ -1,0 +1,67 @@
+// These tests run the real server on a simulated network, disk and clock.
+import server/access_test { Customer }
+import server/request_search
+import server/scenarios { TestClient, anonymous, as_user, day, kill, start, wait }
+
+fn with_server(scenario: fn()) { scenarios.run(main, scenario) }
+
+fn sign_up(name: Str) -> TestClient {
+  as_user(name).with_login(anonymous().post("/join", "name={name}&password={name}+password", :form))
+}
+
+fn log_in(name: Str) -> TestClient {
+  as_user(name)
+    .with_login(anonymous().post("/login", "name={name}&password={name}+password", :form))
+}
+
+// Starts an investigation, and returns its path.
+fn investigate(lead: TestClient) -> Text {
+  reply = lead.post("/investigations", "\{\"title\":\"Calls that {lead.name} dropped\"}")
+  expect reply.status() == 201
+  "/investigations/{reply.text_at("id")}"
+}
+
+test "an investigation is started once for each idempotency key, even across a crash"
+    with scenarios {
+  with_server(() => {
+    ann = sign_up("ann").with_header("idempotency-key", "k")
+    first = investigate(ann)
+    kill()
+    start([])
+    expect investigate(ann) == first
+  })
+}
+
+test "an investigation needs a title and a member" with scenarios {
+  with_server(() => {
+    expect sign_up("ann").post("/investigations", `{"title":""}`).status() == 400
+    expect anonymous().post("/investigations", `{"title":"a"}`).status() == 401
+  })
+}
+
+// Creates one customer for the tests below, which find each route by themselves.
+fn set_up_customer(name: Str) -> Customer {
+  (lead, spare) = (sign_up(name), log_in(name))
+  _ = investigate(lead)
+  Customer { people: [lead], leavers: [(spare, spare.new_request("POST", "/logout", ""))] }
+}
+
+test "each route keeps teams apart" with scenarios {
+  set_time_limit(5m)
+  access_test.run(with_server, set_up_customer)
+}
+
+// This sends thousands of generated requests, and fails if one breaks a rule in state.stet, causes
+// a panic or gets a 500.
+test "no sequence of requests breaks a rule" (seed: request_search.Seed) with scenarios {
+  request_search.run(with_server, seed, set_up_customer)
+}
+
+test "an old session needs the password to delete the account" with scenarios {
+  with_server(() => {
+    ann = sign_up("ann")
+    wait(day)
+    expect ann.delete("/me").status() == 403
+    expect ann.call("DELETE", "/me", `{"password":"ann password"}`).status() == 204
+  })
+}

@@ -1,0 +1,44 @@
+// These tests break each rule in `State.rules` on purpose. The routes never do, so nothing else
+// would notice if a rule were weakened or removed.
+
+// Ann leads the investigation "a".
+fn sample() -> State {
+  var state = State {}
+  add_investigation(edit state, "a", "ann")
+  state
+}
+
+fn add_investigation(edit state: State, id: Str, lead: Str) {
+  state.investigations.put(id, Investigation { title: "Dropped calls", lead })
+}
+
+// Returns whether the rules let `user_id` make this edit to the sample.
+fn is_allowed(user_id: Str, make_edit: fn(edit State)) -> Bool {
+  before = sample()
+  var after = copy before, tx = saved_state.fake_tx(user_id, Moment.epoch())
+  make_edit(edit after)
+  saved_state.run_rules(before, after, edit tx)
+  tx.broken_rule is none
+}
+
+test "only its lead changes an investigation" {
+  expect is_allowed("ann", state => state.investigations.remove("a"))
+  expect not is_allowed("cy", state => state.investigations.remove("a"))
+  expect not is_allowed("cy", state => add_investigation(edit state, "a", "cy"))
+  expect not is_allowed("cy", state => add_investigation(edit state, "b", "ann"))
+  expect not is_allowed("ann", state => add_investigation(edit state, "a", "cy"))
+}
+
+test "a member leads at most 1,000 investigations" {
+  expect is_allowed("cy", state => for i in 0..1_000 { add_investigation(edit state, "{i}", "cy") })
+  expect not is_allowed("cy", state => {
+    for i in 0..1_001 { add_investigation(edit state, "{i}", "cy") }
+  })
+}
+
+test "a removed member's investigations are deleted, and nobody else's are" {
+  var state = sample(), tx = saved_state.fake_tx("ann", Moment.epoch())
+  add_investigation(edit state, "c", "cy")
+  state.remove_member(edit tx, "ann")
+  expect state.investigations.all().keys() == ["c"]
+}
