@@ -1,0 +1,70 @@
+// What a trace is, and how one is read from an uploaded CSV file.
+import csv
+import error
+import time
+
+pub type Direction = request | response
+
+// An ID is only text, so "7" and "07" are different IDs.
+pub type TransactionId = Text where 1 <= it.size <= 128
+
+// `line` is the line of the uploaded file on which the message starts.
+pub data Message {
+  line: Size,
+  timestamp: Moment,
+  direction: Direction,
+  transaction_id: TransactionId,
+}
+
+// An empty column takes one byte of a file, but dozens in memory.
+const max_columns = 1_000
+
+// Returns the file's messages, in its order. One bad line fails the whole file with 400, since a
+// skipped request would make its response look like an orphan.
+pub fn parse(file: [u8]) -> List<Message> {
+  text = file.utf8() else fail bad_trace("the trace isn't UTF-8 text")
+  read_messages(text) catch csv.ParseError(e) {
+    fail bad_trace("line {e.line}: {e.kind.message()}")
+  }
+}
+
+fn read_messages(text: Str) -> List<Message> {
+  var reader = csv.named_reader(text, ',', max_columns)
+  reader.rename_columns(name => name.trim().lower_ascii())
+  columns = Columns.find(reader.names) else fail bad_trace(
+    "the first line has to name the columns timestamp, direction and transaction_id"
+  )
+
+  var messages = List<Message>()
+  while reader.next() { messages.push(columns.read_message(reader.row, reader.line)) }
+
+  messages
+}
+
+// Where each of a message's fields is in a row.
+type Columns { timestamp: Size, direction: Size, transaction_id: Size }
+
+fn Columns.find(names: [Text]) -> Columns? {
+  Columns {
+    timestamp: try names.find("timestamp"),
+    direction: try names.find("direction"),
+    transaction_id: try names.find("transaction_id"),
+  }
+}
+
+fn Columns.read_message(self, row: [Text], line: Size) -> Message {
+  timestamp = time.parse(row[@timestamp].trim())
+    else fail bad_trace("line {line}: the timestamp has to be like 2027-01-07T08:00:00.250Z")
+
+  direction = Direction.from_name(row[@direction].trim().lower_ascii())
+    else fail bad_trace("line {line}: the direction has to be request or response")
+
+  transaction_id = TransactionId.of(row[@transaction_id].trim())
+    else fail bad_trace("line {line}: the transaction ID has to have 1 to 128 bytes")
+
+  Message { line, timestamp, direction, transaction_id }
+}
+
+fn bad_trace(take reason: error.Sentence) -> error.Error {
+  error.bad_request(reason, code: "bad_trace")
+}

@@ -1,0 +1,70 @@
+const header = "timestamp,direction,transaction_id\n"
+const good_line = "1970-01-01T00:00:01Z,request,7\n"
+
+// Returns what the client is told about a file that's refused.
+fn refusal(file: [u8]) -> Text {
+  _ = parse(file) catch e {
+    expect e.status == 400
+    return e.public_message()
+  }
+
+  "accepted"
+}
+
+fn at(micros: Int) -> Moment { Moment.epoch() + 1us * micros }
+
+test "messages keep the file's order, even if their timestamps don't" {
+  expect parse("{header}{good_line}1970-01-01T00:00:00.000250Z,response,07") == [
+    Message { line: 2, timestamp: at(1_000_000), direction: :request, transaction_id: "7" },
+    Message { line: 3, timestamp: at(250), direction: :response, transaction_id: "07" },
+  ]
+}
+
+test "a spreadsheet's export is read, with each message's own line" {
+  file = "\u{feff}Transaction_ID, note, Direction ,TIMESTAMP\r\n"
+    + " aB ,\"two\r\nlines\", REQUEST , 1970-01-01T01:00:00+01:00\r\n\r\n"
+    + "\"a,b\",,Response,1970-01-01 00:00:00.000001999Z\r\n"
+
+  expect parse(file) == [
+    Message { line: 2, timestamp: at(0), direction: :request, transaction_id: "aB" },
+    Message { line: 5, timestamp: at(1), direction: :response, transaction_id: "a,b" },
+  ]
+}
+
+expect parse(header).is_empty()
+
+test "a file without the three columns is refused" {
+  expect refusal(each("", good_line, "timestamp,direction\n"))
+    == "the first line has to name the columns timestamp, direction and transaction_id"
+  expect refusal("timestamp,direction,transaction_id,Direction\n").starts_with("line 1: ")
+  expect refusal([0xff, 0xfe]) == "the trace isn't UTF-8 text"
+}
+
+test "one bad line refuses the file, and is named" {
+  (line, reason) = each(
+    ("12.5,request,7", "the timestamp has to be like 2027-01-07T08:00:00.250Z"),
+    ("2027-02-30T00:00:00Z,request,7", "the timestamp has to be like 2027-01-07T08:00:00.250Z"),
+    ("2027-01-07T08:00:00Z,uplink,7", "the direction has to be request or response"),
+    ("2027-01-07T08:00:00Z,request, ", "the transaction ID has to have 1 to 128 bytes"),
+    ("2027-01-07T08:00:00Z,request,\"7", "a quote isn't closed"),
+  )
+
+  expect refusal("{header}{good_line}{line}\n{good_line}") == "line 3: {reason}"
+}
+
+test "a line with too few or too many cells is refused" {
+  line = each("2027-01-07T08:00:00Z,request", "2027-01-07T08:00:00Z,request,7,8")
+  expect refusal("{header}{line}").starts_with("line 2: ")
+}
+
+test "an ID may have 128 bytes, and no more" {
+  start = "{header}2027-01-07T08:00:00Z,request,"
+  expect refusal(start + "x".repeat(128)) == "accepted"
+  expect refusal(start + "x".repeat(129)) == "line 2: the transaction ID has to have 1 to 128 bytes"
+}
+
+test "a damaged file is read or refused, and never panics" (place: u8, damage: List<u8>) {
+  file = "{header}{good_line}{good_line}"
+  cut = Int(place) % file.size
+  _ = refusal(concat([file.bytes[..cut], damage, file.bytes[cut..]]))
+}
