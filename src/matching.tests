@@ -1,0 +1,54 @@
+import ./samples { Step, messages_of, scripted }
+
+fn outcomes_of(script: Str) -> List<Outcome> { match_messages(scripted(script)) }
+
+expect outcomes_of("").is_empty()
+
+test "responses may come back in any order" {
+  expect outcomes_of(">a >b >c <b <c <a")
+    == [:opens, :opens, :opens, :answers(1), :answers(2), :answers(0)]
+}
+
+test "an ID may be recycled once its transaction has closed" {
+  expect outcomes_of(">a <a >a <a") == [:opens, :answers(0), :opens, :answers(2)]
+}
+
+test "a response is an orphan if it's early, repeated or has another ID" {
+  expect outcomes_of("<a >a") == [:orphan, :opens]
+  expect outcomes_of(">a <a <a") == [:opens, :answers(0), :orphan]
+  expect outcomes_of(">a <b") == [:opens, :orphan]
+}
+
+test "requests that share an ID are flagged, and answered oldest first" {
+  expect outcomes_of(">a >a <a >a <a <a <a >a")
+    == [:opens, :reuses(0), :answers(0), :reuses(1), :answers(1), :answers(3), :orphan, :opens]
+}
+
+test "timestamps don't decide what came first" {
+  expect outcomes_of(">a@9 <a@1") == [:opens, :answers(0)]
+  expect outcomes_of("<a@9 >a@1") == [:orphan, :opens]
+}
+
+test "each message is judged by a search of all that came before it" (steps: List<Step>) {
+  outcomes = match_messages(messages_of(steps))
+  expect outcomes.size == steps.size
+
+  var is_open = List.filled(steps.size, false)
+  for at, step in steps {
+    var oldest: Size? = none
+    for earlier in reverse 0..at {
+      if is_open[earlier] and steps[earlier].id == step.id { oldest = earlier }
+    }
+
+    is_open[at] = step.direction is :request
+    match (step.direction, oldest) {
+      (:request, none) => expect outcomes[at] == :opens
+      (:request, some(request)) => expect outcomes[at] == :reuses(request)
+      (:response, none) => expect outcomes[at] == :orphan
+      (:response, some(request)) => {
+        expect outcomes[at] == :answers(request)
+        is_open[request] = false
+      }
+    }
+  }
+}
