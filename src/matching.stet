@@ -5,22 +5,125 @@ import ./traces { Message }
 // that of the oldest open request with the message's ID.
 pub type Outcome = opens | reuses(Size) | answers(Size) | orphan
 
+// Whether the message at `request` is a request that came before position `at`, and that nothing
+// before that position has answered.
+spec fn is_open(messages: [Message], outcomes: [Outcome], request: Int, at: Int) -> Bool {
+  0 <= request < at <= messages.size
+    and at <= outcomes.size
+    and messages[request].direction is :request
+    and every i in 0..at {
+      not (outcomes[i] is :answers(answered) and answered == request)
+    }
+}
+
+// Whether `request` is open when the message at `at` arrives, and has that message's ID.
+spec fn awaits(messages: [Message], outcomes: [Outcome], request: Int, at: Int) -> Bool {
+  is_open(messages, outcomes, request, at)
+    and at < messages.size
+    and messages[request].transaction_id == messages[at].transaction_id
+}
+
+// Whether the message at `at` has the outcome that the rules give it.
+spec fn is_right(messages: [Message], outcomes: [Outcome], at: Int) -> Bool {
+  0 <= at < messages.size
+    and at < outcomes.size
+    and (outcomes[at] is :opens | :reuses(_)) == (messages[at].direction is :request)
+    and match outcomes[at] {
+      :opens | :orphan => every request in 0..at { not awaits(messages, outcomes, request, at) }
+      :reuses(oldest) | :answers(oldest) => awaits(messages, outcomes, oldest, at)
+        and every request in 0..oldest { not awaits(messages, outcomes, request, at) }
+    }
+}
+
 // Returns the outcome of each message. A request that reuses an ID is open like any other, and
 // waits its turn behind the earlier ones.
 pub fn match_messages(messages: [Message]) -> List<Outcome> {
-  var outcomes = List<Outcome>(), open = Map<Text, Deque<Size>>()
+  claim result.size == messages.size
+  claim every at in 0..messages.size { is_right(messages, result, at) }
+
+  // No request is answered twice.
+  claim every first in 0..result.size {
+    every second in 0..first {
+      not (result[first] is :answers(_) and result[first] == result[second])
+    }
+  }
+
+  // No response is given to a later message, to another response or to another transaction.
+  claim every at, outcome in result {
+    if outcome is :answers(request) {
+      request < at
+        and messages[request].direction is :request
+        and messages[request].transaction_id == messages[at].transaction_id
+    }
+  }
+
+  var outcomes = List<Outcome>(), queues = Map<Text, Queue>()
   for at, message in messages {
-    edit waiting = open.get_or_insert(message.transaction_id, Deque())
+    invariant outcomes.size == at
+    invariant every i in 0..at { is_right(messages, outcomes, i) }
+    invariant every id: Text {
+      every request: Int {
+        (queues.get(id) is some(queue) and queue.holds(request))
+          == (is_open(messages, outcomes, request, at) and messages[request].transaction_id == id)
+      }
+    }
+
+    edit queue = queues.get_or_insert(message.transaction_id, Queue {})
     match message.direction {
       :request => {
-        outcomes.push(if waiting.first() is some(oldest) { :reuses(oldest) } else { :opens })
-        waiting.push_back(at)
+        outcomes.push(if queue.oldest() is some(request) { :reuses(request) } else { :opens })
+        queue.add(at)
       }
       :response => {
-        outcomes.push(if waiting.pop_front() is some(oldest) { :answers(oldest) } else { :orphan })
+        outcomes.push(
+          if queue.take_oldest() is some(request) { :answers(request) } else { :orphan }
+        )
       }
     }
   }
 
   outcomes
+}
+
+// The positions of the requests with one ID. The first `answered` are closed, and the rest are
+// open.
+type Queue { requests: List<Size> = [], answered: Size = 0 }
+  claim @answered <= @requests.size
+  claim every i in @answered..@requests.size {
+    every j in @answered..i { @requests[j] < @requests[i] }
+  }
+
+spec fn Queue.holds(self, request: Int) -> Bool {
+  any i in @answered..@requests.size { @requests[i] == request }
+}
+
+fn Queue.oldest(self) -> Size? {
+  claim if result is some(request) { @holds(request) }
+  claim every request: Int {
+    if @holds(request) { result is some(oldest) and oldest <= request }
+  }
+
+  @requests.get(@answered)
+}
+
+fn Queue.add(edit self, request: Size) {
+  proved require every earlier: Int {
+    if @holds(earlier) { earlier < request }
+  }
+
+  claim every at: Int { @holds(at) == ((old self).holds(at) or at == request) }
+
+  prove every i in @answered..@requests.size { @holds(@requests[i]) }
+  @requests.push(request)
+}
+
+fn Queue.take_oldest(edit self) -> Size? {
+  claim result == (old self).oldest()
+  claim every at: Int {
+    @holds(at) == ((old self).holds(at) and not (result is some(taken) and at == taken))
+  }
+
+  oldest = try @oldest()
+  @answered += 1
+  oldest
 }
