@@ -1,0 +1,95 @@
+// A trace's match report, as the team sees it.
+import json { Json }
+import ./matching
+import ./traces { Message }
+
+// Where a message is in the uploaded file, and when it was captured.
+pub data Place { line: Size, timestamp: Moment }
+
+// A pair is `ambiguous` if its request was ever open together with another of the same ID. The
+// response may then really belong to that one.
+pub data Pair {
+  transaction_id: Text,
+  request: Place,
+  response: Place,
+  latency_us: Int?,
+  ambiguous: Bool,
+}
+
+pub Pair is Json { writes_null = true }
+
+pub type ProblemKind = orphan_response | reused_id
+
+// For a reused ID, `open_request` is the oldest request that was still waiting.
+pub data Problem { kind: ProblemKind, transaction_id: Text, message: Place, open_request: Place? }
+pub Problem is Json { writes_null = true }
+
+// A request that's still open when the trace ends.
+pub data Unanswered { transaction_id: Text, request: Place }
+
+// Each list is in the order of the trace, which for a pair goes by its response.
+pub data Report {
+  pairs: List<Pair> = [],
+  problems: List<Problem> = [],
+  unanswered: List<Unanswered> = [],
+}
+
+pub Report is Json
+
+pub fn report_on(messages: [Message]) -> Report {
+  outcomes = matching.match_messages(messages)
+  var report = Report {}
+  var is_answered = List.filled(messages.size, false)
+  var shares_id = List.filled(messages.size, false)
+  for at, message in messages {
+    match outcomes[at] {
+      :opens => {}
+      :reuses(oldest) => {
+        // Any other open request with this ID was marked when it arrived.
+        shares_id[oldest] = true
+        shares_id[at] = true
+        report.problems.push(problem(:reused_id, message, place_of(messages[oldest])))
+      }
+      :answers(request) => {
+        is_answered[request] = true
+        report.pairs.push(pair(messages[request], message, shares_id[request]))
+      }
+      :orphan => report.problems.push(problem(:orphan_response, message, none))
+    }
+  }
+
+  for at, message in messages {
+    if message.direction is :response or is_answered[at] { continue }
+    report.unanswered.push(Unanswered {
+      transaction_id: message.transaction_id,
+      request: place_of(message),
+    })
+  }
+
+  report
+}
+
+// A pair has no latency if the capture's clock went back between its messages.
+fn pair(request: Message, response: Message, ambiguous: Bool) -> Pair {
+  claim (result.latency_us is none) == (response.timestamp < request.timestamp)
+  claim if result.latency_us is some(micros) {
+    micros >= 0 and micros == response.timestamp.micros() - request.timestamp.micros()
+  }
+
+  elapsed = response.timestamp - request.timestamp
+  Pair {
+    transaction_id: request.transaction_id,
+    request: place_of(request),
+    response: place_of(response),
+    latency_us: if elapsed >= 0s { elapsed.micros() } else { none },
+    ambiguous,
+  }
+}
+
+fn problem(kind: ProblemKind, message: Message, open_request: Place?) -> Problem {
+  Problem { kind, transaction_id: message.transaction_id, message: place_of(message), open_request }
+}
+
+fn place_of(message: Message) -> Place {
+  Place { line: message.line, timestamp: message.timestamp }
+}

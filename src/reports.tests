@@ -1,0 +1,102 @@
+import ./samples { Step, messages_of, scripted }
+
+fn pairs_of(script: Str) -> List<Pair> { report_on(scripted(script)).pairs }
+
+test "a report has the pairs, the problems and the requests that were left open" {
+  report = report_on(scripted(">a@1000 >a@2000 <b@3000 <a@3250"))
+  expect json.encode(report)
+    == [
+      `{"pairs":[{"transaction_id":"a",`,
+      `"request":{"line":2,"timestamp":"1970-01-01T00:00:00.001Z"},`,
+      `"response":{"line":5,"timestamp":"1970-01-01T00:00:00.003250Z"},`,
+      `"latency_us":2250,"ambiguous":true}],`,
+      `"problems":[{"kind":"reused_id","transaction_id":"a",`,
+      `"message":{"line":3,"timestamp":"1970-01-01T00:00:00.002Z"},`,
+      `"open_request":{"line":2,"timestamp":"1970-01-01T00:00:00.001Z"}},`,
+      `{"kind":"orphan_response","transaction_id":"b",`,
+      `"message":{"line":4,"timestamp":"1970-01-01T00:00:00.003Z"},"open_request":null}],`,
+      `"unanswered":[{"transaction_id":"a",`,
+      `"request":{"line":3,"timestamp":"1970-01-01T00:00:00.002Z"}}]}`,
+    ].join("")
+}
+
+test "a tie has a latency of 0, and a clock that went back gives none" {
+  expect pairs_of(">a@5 <a@5 >a@5 <a@4 >a@4 <a@9").map(pair => pair.latency_us) == [0, none, 5]
+}
+
+test "a latency may span all the years that a timestamp can have" {
+  messages = traces.parse("""
+    timestamp,direction,transaction_id
+    0000-01-01T00:00:00Z,request,7
+    9999-12-31T23:59:59.999999Z,response,7
+    """)
+
+  report = report_on(messages)
+  expect report.pairs[0].latency_us == 315_569_519_999_999_999
+  expect json.encode(report).contains("9999-12-31T23:59:59.999999Z")
+}
+
+test "pairs are ambiguous from a reuse until the ID is free again" {
+  expect pairs_of(">a <a >a >b >a <b <a >a <a <a >a <a").map(pair => pair.ambiguous)
+    == [false, false, true, true, true, false]
+}
+
+// A slow, plain version, which keeps one list of the open requests.
+fn plain_report(messages: [Message]) -> Report {
+  var report = Report {}, open = List<Message>(), doubtful_lines = Set<Int>()
+  for message in messages {
+    transaction_id = message.transaction_id
+    here = Place { line: message.line, timestamp: message.timestamp }
+    rivals = open.filter(request => request.transaction_id == transaction_id)
+    oldest = rivals.first().map(it => Place { line: it.line, timestamp: it.timestamp })
+    if message.direction is :request {
+      open.push(message)
+      if oldest is none { continue }
+      report.problems.push(Problem {
+        kind: :reused_id,
+        transaction_id,
+        message: here,
+        open_request: oldest,
+      })
+
+      for request in rivals + [message] { doubtful_lines.add(request.line) }
+    } else if oldest is some(request) {
+      open.retain(it => it.line != request.line)
+      micros = here.timestamp.micros() - request.timestamp.micros()
+      report.pairs.push(Pair {
+        transaction_id,
+        request,
+        response: here,
+        latency_us: if micros < 0 { none } else { micros },
+        ambiguous: doubtful_lines.has(request.line),
+      })
+    } else {
+      report.problems.push(Problem {
+        kind: :orphan_response,
+        transaction_id,
+        message: here,
+        open_request: none,
+      })
+    }
+  }
+
+  report.unanswered = open.map(it => Unanswered {
+    transaction_id: it.transaction_id,
+    request: Place { line: it.line, timestamp: it.timestamp },
+  })
+
+  report
+}
+
+test "the report agrees with a plain version" (steps: List<Step>) {
+  expect report_on(messages_of(steps)) == plain_report(messages_of(steps))
+}
+
+test "no message is left out of the report, or accounted for twice" (steps: List<Step>) {
+  report = report_on(messages_of(steps))
+  lines = report.pairs.flat_map(pair => [pair.request.line, pair.response.line])
+    + report.problems.filter(it => it.kind is :orphan_response).map(it => it.message.line)
+    + report.unanswered.map(it => it.request.line)
+
+  expect lines.sorted() == messages_of(steps).map(message => message.line)
+}
