@@ -1,0 +1,51 @@
+import ./samples { scripted }
+
+fn summary_of(script: Str) -> Summary { summarize(reports.report_on(scripted(script)).pairs) }
+
+test "a trace with no pairs has no figures" {
+  expect json.encode(summary_of(each("", "<a >a")))
+    == `{"all":null,"unambiguous":null,"pairs_without_latency":0}`
+}
+
+test "the figures of 200 latencies" {
+  expect figures(List.filled_by(200, i => 200 - i)) == Figures {
+    pairs: 200,
+    min_us: 1,
+    mean_us: 100,
+    p50_us: 100,
+    p95_us: 190,
+    p99_us: 198,
+    max_us: 200,
+  }
+}
+
+test "a lost response doesn't spoil the unambiguous figures" {
+  summary = summary_of(">a@0 >b@10 <b@30 >a@5000 <a@5020")
+  expect summary.all is some(Figures { pairs: 2, min_us: 20, max_us: 5020, .. })
+  expect summary.unambiguous is some(Figures { pairs: 1, min_us: 20, max_us: 20, .. })
+}
+
+test "a pair whose clock went back is counted apart" {
+  summary = summary_of(">a@9 <a@1 >a@1 <a@4")
+  expect summary.pairs_without_latency == 1
+  expect summary.all is some(Figures { pairs: 1, min_us: 3, mean_us: 3, .. })
+}
+
+test "the mean of many huge latencies doesn't overflow" {
+  ten_thousand_years = 315_569_519_999_999_999
+  expect figures(List.filled(1_000, ten_thousand_years))?.mean_us == ten_thousand_years
+}
+
+test "each figure meets its definition" (first: u32, rest: List<u32>) {
+  latencies = rest.map(it => Int(it)) + [Int(first)]
+  found = figures(latencies) else panic("there's a latency")
+  expect found.pairs == latencies.size
+  expect found.min_us == latencies.min() and found.max_us == latencies.max()
+  expect 0 <= latencies.sum() - found.mean_us * latencies.size < latencies.size
+
+  // A percentile is the least latency that at least that share of them don't exceed.
+  for (percent, value) in [(50, found.p50_us), (95, found.p95_us), (99, found.p99_us)] {
+    expect latencies.count(it => it <= value) * 100 >= percent * latencies.size
+    expect latencies.count(it => it < value) * 100 < percent * latencies.size
+  }
+}
