@@ -39,22 +39,85 @@ test "an investigation needs a title and a member" with scenarios {
   })
 }
 
-// Creates one customer for the tests below, which find each route by themselves.
-fn set_up_customer(name: Str) -> Customer {
-  (lead, spare) = (sign_up(name), log_in(name))
-  _ = investigate(lead)
-  Customer { people: [lead], leavers: [(spare, spare.new_request("POST", "/logout", ""))] }
+test "a lead adds and removes teammates, who see the investigation meanwhile" with scenarios {
+  with_server(() => {
+    (ann, bo) = (sign_up("ann"), sign_up("bo"))
+    path = investigate(ann)
+    expect bo.get(path).status() == 404
+    expect bo.put("{path}/team/bo", "").status() == 404
+    expect ann.put("{path}/team/nobody", "").status() == 404
+
+    for name in ["bo", "bo", "ann"] { expect ann.put("{path}/team/{name}", "").status() == 204 }
+    expect bo.get(path).json_at("team")
+      == `[{"name":"ann","role":"lead"},{"name":"bo","role":"teammate"}]`
+    expect bo.get("/investigations").text_at("investigations.0.title") == "Calls that ann dropped"
+
+    expect ann.delete("{path}/team/bo").status() == 204
+    expect bo.get(path).status() == 404
+    expect bo.get("/investigations").int_at("investigations.size") == 0
+  })
+}
+
+test "a teammate may leave, but only the lead manages the investigation" with scenarios {
+  with_server(() => {
+    (ann, bo, _) = (sign_up("ann"), sign_up("bo"), sign_up("cy"))
+    path = investigate(ann)
+    expect ann.put("{path}/team/bo", "").status() == 204
+
+    expect bo.put("{path}/team/cy", "").status() == 403
+    expect bo.delete("{path}/team/ann").status() == 403
+    expect bo.delete(path).status() == 403
+    expect ann.delete("{path}/team/ann").status() == 409
+    expect ann.delete("{path}/team/cy").status() == 404
+    expect bo.delete("{path}/team/bo").status() == 204
+
+    expect ann.delete(path).status() == 204
+    expect ann.get(path).status() == 404
+  })
+}
+
+test "investigations are listed in pages" with scenarios {
+  with_server(() => {
+    ann = sign_up("ann")
+    for _ in 0..3 { _ = investigate(ann) }
+    first = ann.get("/investigations?limit=2")
+    second = ann.get("/investigations?limit=2&from={first.text_at("next")}")
+    expect first.int_at("investigations.size") == 2 and second.int_at("investigations.size") == 1
+    expect second.json_at("next") == "null"
+  })
+}
+
+// Creates one team for the tests below, which find each route by themselves.
+fn set_up_team(name: Str) -> Customer {
+  (lead, teammate, spare) = (sign_up(name), sign_up("{name}_mate"), sign_up("{name}_spare"))
+  second_session = log_in(name)
+  path = investigate(lead)
+  for member in [teammate, spare] {
+    expect lead.put("{path}/team/{member.name}", "").status() == 204
+  }
+
+  Customer {
+    people: [lead, teammate],
+    leavers: [
+      (spare, lead.new_request("DELETE", "{path}/team/{spare.name}", "")),
+      (second_session, second_session.new_request("POST", "/logout", "")),
+    ],
+  }
 }
 
 test "each route keeps teams apart" with scenarios {
   set_time_limit(5m)
-  access_test.run(with_server, set_up_customer)
+
+  // One engineer may be on several teams, so a lead may name any member.
+  access_test.run(with_server, set_up_team, [
+    :shared_input("PUT /investigations/:id/team/:member", "member"),
+  ])
 }
 
 // This sends thousands of generated requests, and fails if one breaks a rule in state.stet, causes
 // a panic or gets a 500.
 test "no sequence of requests breaks a rule" (seed: request_search.Seed) with scenarios {
-  request_search.run(with_server, seed, set_up_customer)
+  request_search.run(with_server, seed, set_up_team)
 }
 
 test "an old session needs the password to delete the account" with scenarios {

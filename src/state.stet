@@ -4,13 +4,21 @@ import server/store
 
 pub type Title = Text where 1 <= it.char_count() <= 200
 
-// `lead` is the id of the member who started it.
-pub data Investigation { title: Title, lead: Text }
+// `lead` is the id of the member who started it, and `teammates` has the ids of the others.
+pub data Investigation { title: Title, lead: Text, teammates: List<Text> = [] }
 
-data InvestigationIndexes { lead: store.Index<Text> }
+pub fn Investigation.includes(self, member: Str) -> Bool {
+  member == @lead or @teammates.has(member)
+}
+
+data InvestigationIndexes { lead: store.Index<Text>, team: store.Index<Text> }
 
 InvestigationIndexes is store.Indexes<Text, Investigation> {
-  fn add_keys(edit self, _id: Text, investigation: Investigation) { @lead.add(investigation.lead) }
+  fn add_keys(edit self, _id: Text, investigation: Investigation) {
+    @lead.add(investigation.lead)
+    @team.add(investigation.lead)
+    for member in investigation.teammates { @team.add(member) }
+  }
 }
 
 pub type State {
@@ -29,11 +37,38 @@ pub fn State.start_investigation(edit self, edit tx: Tx, title: Title) -> Text {
   id
 }
 
-// Deletes what a removed member led. The library calls it as that member.
+// Returns none unless `member` is on its team.
+pub fn State.investigation_for(self, member: Str, id: Str) -> Investigation? {
+  investigation = try @investigations.get(id)
+  if investigation.includes(member) { investigation } else { none }
+}
+
+// Returns a page of the ids and titles of the investigations whose team `member` is on.
+pub fn State.titles_for(self, member: Str, cursor: Str, limit: Int) -> store.Page<(Text, Text)> {
+  rows = @investigations.all_with_key(it => it.team, member)
+  rows.page<(Text, Text)>(cursor, limit, (id, investigation) => (id, investigation.title))
+}
+
+pub fn State.add_teammate(edit self, id: Str, member: Str) {
+  _ = @investigations.update(id, it => if not it.includes(member) { it.teammates.push(member) })
+}
+
+pub fn State.remove_teammate(edit self, id: Str, member: Str) {
+  _ = @investigations.update(id, it => it.teammates.retain(other => other != member))
+}
+
+pub fn State.remove_investigation(edit self, id: Str) { @investigations.remove(id) }
+
+// Deletes what a removed member led, and takes them off other teams. The library calls it as that
+// member.
 pub fn State.remove_member(edit self, edit tx: Tx, _member_id: Str) {
   State { investigations: _ } = self  // A new table won't compile until it's listed here.
   for id in @investigations.all_with_key(it => it.lead, tx.user_id).keys() {
-    @investigations.remove(id)
+    @remove_investigation(id)
+  }
+
+  for id in @investigations.all_with_key(it => it.team, tx.user_id).keys() {
+    @remove_teammate(id, tx.user_id)
   }
 }
 
@@ -48,12 +83,18 @@ pub State is saved_state.Stored {
       may_change(tx.user_id, was, now)
     })
 
-    tx.guard_rule("only its lead changes an investigation", by_lead)
+    tx.guard_rule("only its lead changes an investigation, except to leave it", by_lead)
 
     tx.guard_rule(
       "a member leads at most 1,000 investigations",
       investigations.count_by(it => it.lead, tx.user_id) <= 1_000,
       message: "You lead too many investigations.",
+    )
+
+    tx.guard_rule(
+      "a lead has at most 100 teammates in an investigation",
+      investigations.all_new_values(before.investigations, it => it.teammates.size, n => n <= 100),
+      message: "The team is full.",
     )
   }
 }
@@ -61,7 +102,10 @@ pub State is saved_state.Stored {
 // `was` is none for a new investigation, and `now` is none for one that's deleted.
 fn may_change(member: Str, was: Investigation?, now: Investigation?) -> Bool {
   match (was, now) {
-    (some(first), some(second)) => first.lead == member and second.lead == member
+    (some(first), some(second)) if first.lead == member => second.lead == member
+    (some(first), some(second)) => {
+      second == Investigation { ..first, teammates: first.teammates.filter(it => it != member) }
+    }
     (some(only), none) | (none, some(only)) => only.lead == member
     (none, none) => true
   }

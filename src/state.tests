@@ -1,10 +1,11 @@
 // These tests break each rule in `State.rules` on purpose. The routes never do, so nothing else
 // would notice if a rule were weakened or removed.
 
-// Ann leads the investigation "a".
+// Ann leads the investigation "a", and Bo and Di are on its team.
 fn sample() -> State {
   var state = State {}
   add_investigation(edit state, "a", "ann")
+  for member in ["bo", "di"] { state.add_teammate("a", member) }
   state
 }
 
@@ -21,12 +22,23 @@ fn is_allowed(user_id: Str, make_edit: fn(edit State)) -> Bool {
   tx.broken_rule is none
 }
 
-test "only its lead changes an investigation" {
+test "only its lead changes an investigation, except to leave it" {
   expect is_allowed("ann", state => state.investigations.remove("a"))
   expect not is_allowed("cy", state => state.investigations.remove("a"))
   expect not is_allowed("cy", state => add_investigation(edit state, "a", "cy"))
   expect not is_allowed("cy", state => add_investigation(edit state, "b", "ann"))
   expect not is_allowed("ann", state => add_investigation(edit state, "a", "cy"))
+
+  expect is_allowed("ann", state => state.remove_teammate("a", "bo"))
+  expect is_allowed("bo", state => state.remove_teammate("a", "bo"))
+  expect not is_allowed("bo", state => state.remove_teammate("a", "di"))
+  expect not is_allowed("bo", state => state.remove_investigation("a"))
+  expect not is_allowed(each("bo", "cy"), state => state.add_teammate("a", "cy"))
+}
+
+test "a lead has at most 100 teammates in an investigation" {
+  expect is_allowed("ann", state => for i in 2..100 { state.add_teammate("a", "{i}") })
+  expect not is_allowed("ann", state => for i in 2..101 { state.add_teammate("a", "{i}") })
 }
 
 test "a member leads at most 1,000 investigations" {
@@ -39,6 +51,8 @@ test "a member leads at most 1,000 investigations" {
 test "a removed member's investigations are deleted, and nobody else's are" {
   var state = sample(), tx = saved_state.fake_tx("ann", Moment.epoch())
   add_investigation(edit state, "c", "cy")
+  for member in ["ann", "bo"] { state.add_teammate("c", member) }
   state.remove_member(edit tx, "ann")
   expect state.investigations.all().keys() == ["c"]
+  expect state.investigations.get("c")?.teammates == ["bo"]
 }
