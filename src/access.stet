@@ -2,14 +2,23 @@
 // may change the team or delete it.
 import error
 import server/http
-import ./state { Investigation, State }
+import server/private_rows { Private, Reader }
+import ./state { Investigation, State, Trace }
 
 // A caller who is on an investigation's team. It can't be saved, so each request makes its own.
-pub check Viewer { pub readonly investigation: Investigation, member: Text }
+pub check Viewer { pub readonly investigation: Investigation, member: Text, reader: Reader }
 
 // Anyone else gets 404, as if there were no such investigation.
 pub fn viewer_for(state: State, caller: http.SignedIn<Text>, id: Str) -> Viewer {
-  Viewer { investigation: error.found(state.investigation_for(caller.id, id)), member: caller.id }
+  investigation = error.found(state.investigation_for(caller.id, id))
+  Viewer { investigation, member: caller.id, reader: private_rows.read_as(id) }
+}
+
+// Returns none for another investigation's row.
+pub fn Viewer.read<T: Copy + Owned>(self, stored: Private<T>) -> T? { stored.read(@reader) }
+
+pub fn Viewer.trace(self, state: State, name: Str) -> Trace {
+  error.found(@read(error.found(state.traces.get((@reader.owner, name)))))
 }
 
 pub fn Viewer.require_lead(self) {

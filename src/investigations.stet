@@ -25,8 +25,8 @@ fn start(caller: SignedIn<Text>, request: Request, new: NewInvestigation) -> Res
   })
 }
 
-type PageSize = Int where 1 <= it <= 200
-data Wanted is http.Query { from: Text = "", limit: PageSize = 50 }
+pub type PageSize = Int where 1 <= it <= 200
+pub data Wanted is http.Query { from: Text = "", limit: PageSize = 50 }
 
 data Listing { investigations: List<Heading>, next: Text? }
 Listing is Json { writes_null = true }

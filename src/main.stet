@@ -4,18 +4,28 @@
 import cores
 import settings
 import system
+import server/attachments
 import server/auth
 import server/config
 import server/http
 import server/members
 import server/saved_state
+import server/saved_state_disk
 import ./accounts
 import ./investigations
 import ./state { database }
+import ./uploads
+
+// Traces count against their investigation's lead. All of a lead's are deleted in one change when
+// they close their account, so their number is kept to what a change handles well.
+const store_options = saved_state.Options {
+  files: attachments.Options { max_bytes_per_owner: 1 << 30, max_files_per_owner: 5_000 },
+}
 
 fn add_routes(edit router: http.Router<Text>) {
   accounts.add_routes(edit router)
   investigations.add_routes(edit router)
+  uploads.add_routes(edit router)
   router.health("/healthz", () => true)
 }
 
@@ -36,7 +46,7 @@ fn main() {
 
   // Check the settings first, since opening the data may upgrade it, and that can't be undone.
   http_config.validate(host)
-  with saved_state.Store = database.open() {
+  with saved_state.Store = saved_state_disk.open(database, store_options) {
     cores.each(config.core_count(port), _ => {
       http.serve(
         host,

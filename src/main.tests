@@ -1,7 +1,12 @@
 // These tests run the real server on a simulated network, disk and clock.
+import tasks
 import server/access_test { Customer }
 import server/request_search
-import server/scenarios { TestClient, anonymous, as_user, day, kill, start, wait }
+import server/scenarios {
+  TestClient, anonymous, as_user, becomes_true, count_files_containing, day, kill, power_loss,
+  start, wait,
+}
+import server/scenarios_disk { disk_store_rows }
 
 fn with_server(scenario: fn()) { scenarios.run(main, scenario) }
 
@@ -19,6 +24,26 @@ fn investigate(lead: TestClient) -> Text {
   reply = lead.post("/investigations", "\{\"title\":\"Calls that {lead.name} dropped\"}")
   expect reply.status() == 201
   "/investigations/{reply.text_at("id")}"
+}
+
+// Line 5 reuses an ID, and line 7 is an orphan.
+const capture = """
+  timestamp,direction,transaction_id,note
+  2027-01-07T08:00:00.000Z,request,17,attach
+  2027-01-07T08:00:00.010Z,request,18,attach
+  2027-01-07T08:00:00.025Z,response,18,ok
+  2027-01-07T08:00:00.030Z,request,17,retry
+  2027-01-07T08:00:00.040Z,response,17,ok
+  2027-01-07T08:00:00.050Z,response,99,ok
+  """
+
+// A trace with one pair, whose latency is `seconds`.
+fn one_pair(id: Str, seconds: Int) -> Text {
+  """
+    timestamp,direction,transaction_id
+    2027-01-07T08:00:00Z,request,{id}
+    2027-01-07T08:00:{seconds.zero_pad(2)}Z,response,{id}
+    """
 }
 
 test "an investigation is started once for each idempotency key, even across a crash"
@@ -87,6 +112,63 @@ test "investigations are listed in pages" with scenarios {
   })
 }
 
+test "a team's trace is kept as it was sent, until it's replaced or deleted" with scenarios {
+  with_server(() => {
+    (ann, bo) = (sign_up("ann"), sign_up("bo"))
+    path = investigate(ann)
+    trace = "{path}/traces/site%204.csv"
+    expect bo.put(trace, capture, :text).status() == 404
+    expect ann.put("{path}/team/bo", "").status() == 204
+    expect bo.put(trace, capture, :text).status() == 201
+
+    power_loss()
+    start([])
+    expect ann.get(trace).body == capture
+    expect count_files_containing("17,retry") == 1
+    listed = ann.get("{path}/traces")
+    expect listed.text_at("traces.0.name") == "site 4.csv"
+    expect listed.int_at("traces.0.messages") == 6
+      and listed.int_at("traces.0.bytes") == capture.size
+
+    expect ann.put(trace, one_pair("7", 1), :text).status() == 200
+    expect bo.get(trace).body == one_pair("7", 1)
+
+    expect bo.delete(trace).status() == 204
+    expect ann.get(trace).status() == 404 and ann.delete(trace).status() == 404
+  })
+}
+
+test "a bad upload is explained, and leaves the earlier trace alone" with scenarios {
+  with_server(() => {
+    ann = sign_up("ann")
+    trace = "{investigate(ann)}/traces/t"
+    expect ann.put(trace, capture, :text).status() == 201
+
+    refused = ann.put(trace, capture.replace("response,99", "reply,99"), :text)
+    expect refused.status() == 400 and refused.text_at("error") == "bad_trace"
+    expect refused.text_at("message") == "line 7: the direction has to be request or response"
+    expect ann.get(trace).body == capture
+  })
+}
+
+test "an upload that races with its investigation's deletion leaves nothing behind" with scenarios {
+  with_server(() => {
+    ann = sign_up("ann")
+    path = investigate(ann)
+    statuses = simulate(only: [], () => tasks.map_index(2, i => {
+      if i == 0 {
+        ann.delete(path).status()
+      } else {
+        ann.put("{path}/traces/t", capture, :text).status()
+      }
+    }))
+
+    expect statuses[0] == 204 and statuses[1] is 201 | 404
+    expect disk_store_rows("traces").is_empty() and disk_store_rows("contents").is_empty()
+    expect becomes_true(1m, () => count_files_containing("17,retry") == 0)
+  })
+}
+
 // Creates one team for the tests below, which find each route by themselves.
 fn set_up_team(name: Str) -> Customer {
   (lead, teammate, spare) = (sign_up(name), sign_up("{name}_mate"), sign_up("{name}_spare"))
@@ -95,6 +177,9 @@ fn set_up_team(name: Str) -> Customer {
   for member in [teammate, spare] {
     expect lead.put("{path}/team/{member.name}", "").status() == 204
   }
+
+  expect teammate.put("{path}/traces/{name}.csv", capture.replace("99", name), :text).status()
+    == 201
 
   Customer {
     people: [lead, teammate],

@@ -1,6 +1,9 @@
 // The stored data, and the rules that every change to it has to follow.
+import server/attachments
+import server/private_rows { Private }
 import server/saved_state { Tx }
 import server/store
+import ./traces { Message }
 
 pub type Title = Text where 1 <= it.char_count() <= 200
 
@@ -21,9 +24,21 @@ InvestigationIndexes is store.Indexes<Text, Investigation> {
   }
 }
 
+pub type TraceName = Text where 1 <= it.char_count() <= 200
+
+// `file` is the upload, exactly as it was sent.
+pub data Trace { file: attachments.File, message_count: Size, uploaded_at: Moment }
+
+// What was read from a trace's file.
+pub data Contents { messages: List<Message> }
+
+// `traces` and `contents` are keyed by investigation and name, and a row's owner is its
+// investigation. Only this module can edit them, which keeps the two in step.
 pub type State {
   investigations: store.Table<Text, Investigation, store.InMemory, InvestigationIndexes> =
     store.Table(),
+  pub readonly traces: store.Table<(Text, Text), Private<Trace>> = store.Table(),
+  pub readonly contents: store.Table<(Text, Text), Private<Contents>, store.OnDisk> = store.Table(),
 }
 
 pub State is store.Tables
@@ -57,12 +72,39 @@ pub fn State.remove_teammate(edit self, id: Str, member: Str) {
   _ = @investigations.update(id, it => it.teammates.retain(other => other != member))
 }
 
-pub fn State.remove_investigation(edit self, id: Str) { @investigations.remove(id) }
+pub fn State.remove_investigation(edit self, id: Str) {
+  for (_, name) in @traces.all().under(id).keys() { @remove_trace(id, name) }
+  @investigations.remove(id)
+}
+
+// Adds a trace, or replaces the one with this name. `messages` are those that `file` holds.
+pub fn State.put_trace(
+  edit self,
+  id: Str,
+  name: TraceName,
+  file: attachments.File,
+  messages: [Message],
+  now: Moment,
+) {
+  @traces.put((id, name), Private(id, Trace {
+    file,
+    message_count: messages.size,
+    uploaded_at: now,
+  }))
+
+  @contents.put((id, name), Private(id, Contents { messages }))
+}
+
+pub fn State.remove_trace(edit self, id: Str, name: Str) {
+  @traces.remove((id, name))
+  @contents.remove((id, name))
+}
 
 // Deletes what a removed member led, and takes them off other teams. The library calls it as that
 // member.
 pub fn State.remove_member(edit self, edit tx: Tx, _member_id: Str) {
-  State { investigations: _ } = self  // A new table won't compile until it's listed here.
+  // A new table won't compile until it's listed here.
+  State { investigations: _, traces: _, contents: _ } = self
   for id in @investigations.all_with_key(it => it.lead, tx.user_id).keys() {
     @remove_investigation(id)
   }
@@ -74,16 +116,31 @@ pub fn State.remove_member(edit self, edit tx: Tx, _member_id: Str) {
 
 pub State is saved_state.Stored {
   keeps_members = true
+  keeps_files = true
 
   // This runs after every change, whichever route made it. If a rule is broken, nothing is saved.
   fn rules(before: State, after: State, edit tx: Tx) {
-    State { investigations } = after  // A new table won't compile until it's listed here.
+    // A new table won't compile until it's listed here. `contents` changes only with `traces`, and
+    // a rule about it would read its large rows back from the disk.
+    State { investigations, traces, contents: _ } = after
 
     by_lead = investigations.all_changes(before.investigations, (_, was, now) => {
       may_change(tx.user_id, was, now)
     })
 
     tx.guard_rule("only its lead changes an investigation, except to leave it", by_lead)
+
+    by_team = traces.all_changes(before.traces, ((id, _), _, now) => {
+      before.investigation_for(tx.user_id, id) is not none and (now is none or now?.owner == id)
+    })
+
+    tx.guard_rule("only its team changes an investigation's traces", by_team)
+
+    none_left = investigations.all_changes(before.investigations, (id, _, now) => {
+      now is not none or traces.count_under(id) == 0
+    })
+
+    tx.guard_rule("an investigation's traces are deleted with it", none_left)
 
     tx.guard_rule(
       "a member leads at most 1,000 investigations",
