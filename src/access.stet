@@ -4,6 +4,7 @@ import error
 import server/http
 import server/private_rows { Private, Reader }
 import ./state { Investigation, State, Trace }
+import ./traces { Message }
 
 // A caller who is on an investigation's team. It can't be saved, so each request makes its own.
 pub check Viewer { pub readonly investigation: Investigation, member: Text, reader: Reader }
@@ -19,6 +20,10 @@ pub fn Viewer.read<T: Copy + Owned>(self, stored: Private<T>) -> T? { stored.rea
 
 pub fn Viewer.trace(self, state: State, name: Str) -> Trace {
   error.found(@read(error.found(state.traces.get((@reader.owner, name)))))
+}
+
+pub fn Viewer.messages(self, state: State, name: Str) -> List<Message> {
+  error.found(@read(error.found(state.contents.get((@reader.owner, name))))).messages
 }
 
 pub fn Viewer.require_lead(self) {

@@ -12,6 +12,7 @@ import server/members
 import server/saved_state
 import server/saved_state_disk
 import ./accounts
+import ./findings
 import ./investigations
 import ./state { database }
 import ./uploads
@@ -26,6 +27,7 @@ fn add_routes(edit router: http.Router<Text>) {
   accounts.add_routes(edit router)
   investigations.add_routes(edit router)
   uploads.add_routes(edit router)
+  findings.add_routes(edit router)
   router.health("/healthz", () => true)
 }
 

@@ -3,10 +3,11 @@ import tasks
 import server/access_test { Customer }
 import server/request_search
 import server/scenarios {
-  TestClient, anonymous, as_user, becomes_true, count_files_containing, day, kill, power_loss,
-  start, wait,
+  Reply, TestClient, anonymous, as_user, becomes_true, count_files_containing, day, kill,
+  power_loss, start, wait,
 }
 import server/scenarios_disk { disk_store_rows }
+import server/two_worlds
 
 fn with_server(scenario: fn()) { scenarios.run(main, scenario) }
 
@@ -166,6 +167,82 @@ test "an upload that races with its investigation's deletion leaves nothing behi
     expect statuses[0] == 204 and statuses[1] is 201 | 404
     expect disk_store_rows("traces").is_empty() and disk_store_rows("contents").is_empty()
     expect becomes_true(1m, () => count_files_containing("17,retry") == 0)
+  })
+}
+
+test "a trace has a match report and latency figures" with scenarios {
+  with_server(() => {
+    ann = sign_up("ann")
+    trace = "{investigate(ann)}/traces/t"
+    expect ann.get("{trace}/report").status() == 404
+    expect ann.put(trace, capture, :text).status() == 201
+
+    report = ann.get("{trace}/report")
+    expect report.int_at("pairs.size") == 2 and report.int_at("problems.size") == 2
+    expect report.text_at("pairs.0.transaction_id") == "18"
+    expect report.int_at("pairs.0.latency_us") == 15_000
+    expect report.int_at("pairs.1.request.line") == 2
+      and report.int_at("pairs.1.response.line") == 6
+    expect report.text_at("problems.0.kind") == "reused_id"
+    expect report.text_at("problems.1.kind") == "orphan_response"
+    expect report.int_at("unanswered.0.request.line") == 5
+
+    figures = ann.get("{trace}/latency")
+    expect figures.int_at("all.mean_us") == 27_500
+      and figures.int_at("unambiguous.max_us") == 15_000
+  })
+}
+
+fn upload_pair(client: TestClient, path: Str, i: Int) -> Reply {
+  client.put("{path}/traces/{i}", one_pair("7", i), :text)
+}
+
+// This runs many times, each with a different fault inside `simulate`: a crash, a power loss, a
+// full disk or a failed sync, at each write and sync in turn.
+test "whatever fails, an acknowledged upload is kept, and a report agrees with its file"
+    with scenarios {
+  set_time_limit(5m)
+  with_server(() => {
+    ann = sign_up("ann")
+    path = investigate(ann)
+    expect ann.put("{path}/traces/0", one_pair("7", 59), :text).status() == 201
+    replies = simulate(() => tasks.map_index(2, i => upload_pair(ann, path, i)))
+
+    for i, reply in replies {
+      file = ann.get("{path}/traces/{i}")
+      figures = ann.get("{path}/traces/{i}/latency")
+      if file.body == one_pair("7", i) {
+        expect figures.int_at("all.max_us") == i * 1_000_000
+        continue
+      }
+
+      // The upload wasn't saved, so the trace is as it was.
+      expect reply.end is not :status(200 | 201)
+      if i == 0 {
+        expect file.body == one_pair("7", 59) and figures.int_at("all.max_us") == 59_000_000
+      } else {
+        expect file.status() == 404 and figures.status() == 404
+      }
+    }
+
+    // A client that got no reply sends its file again.
+    for i in 0..2 { expect upload_pair(ann, path, i).status() is 200 | 201 }
+    expect ann.get("{path}/traces").int_at("traces.size") == 2
+  })
+}
+
+// This runs in two worlds, and Ann uploads her trace in only one. Then Bo and a guest try every
+// route, and the test fails if they're sent anything different.
+test "nobody outside the team can tell that it has a trace" with scenarios {
+  two_worlds.run(with_server, worlds => {
+    (ann, bo) = (sign_up("ann"), sign_up("bo"))
+    trace = "{investigate(ann)}/traces/outage"
+    _ = worlds.secretly(
+      owner: ann,
+      outsiders: [bo, anonymous()],
+      () => ann.put(trace, capture, :text),
+    )
+    worlds.also_get([trace, "{trace}/report", "{trace}/latency"])
   })
 }
 
