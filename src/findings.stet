@@ -1,5 +1,9 @@
 // The routes that show what was found in a trace.
-import server/http { Request, SignedIn }
+import json { Json, RawJson }
+import logging
+import server/cached
+import server/http { Request, Response, SignedIn }
+import server/store
 import server/verbs { Verbs }
 import ./access
 import ./latency
@@ -11,17 +15,48 @@ pub fn add_routes(edit router: http.Router<Text>) {
   router.read("GET /investigations/:id/traces/:name/latency", latency_summary)
 }
 
-fn match_report(caller: SignedIn<Text>, request: Request, id: Str, name: TraceName) -> Report {
-  database.read(request, state => {
-    reports.report_on(access.viewer_for(state, caller, id).messages(state, name))
+fn match_report(caller: SignedIn<Text>, request: Request, id: Str, name: TraceName) -> Response {
+  cached_reply("match_report", caller, request, id, name, report => json.encode_raw(report))
+}
+
+fn latency_summary(caller: SignedIn<Text>, request: Request, id: Str, name: TraceName) -> Response {
+  cached_reply("latency_summary", caller, request, id, name, report => {
+    json.encode_raw(latency.summarize(report.pairs))
   })
 }
 
-fn latency_summary(
+// A cache entry's key. A trace that changes has another hash, so its old entries are never asked
+// for again, and nothing has to remove them.
+data TraceVersion is Json { investigation: Text, name: Text, sha256: Text }
+
+// Replies with what `render` makes of the trace's report. That's kept as JSON text, since decoding
+// a large report and encoding it again would cost as much as matching it afresh.
+fn cached_reply(
+  cache: Literal,
   caller: SignedIn<Text>,
   request: Request,
   id: Str,
   name: TraceName,
-) -> latency.Summary {
-  latency.summarize(match_report(caller, request, id, name).pairs)
+  render: pure fn(Report) -> RawJson,
+) -> Response {
+  // The key and the messages come from one snapshot. Otherwise an upload between the two reads
+  // would put the new trace's report under the old one's key.
+  snapshot = database.state()
+
+  // Access is checked on every request, before the cache is asked.
+  sha256 = store.read_state(copy snapshot, state => {
+    access.viewer_for(state, caller, id).trace(state, name).file.sha256
+  })
+
+  version = TraceVersion { investigation: id, name, sha256 }
+  body = cached.any_answer(cache, forever, version, () => {
+    messages = store.read_state(copy snapshot, state => {
+      access.viewer_for(state, caller, id).messages(state, name)
+    })
+
+    logging.info("match trace", [("cache", "{cache}"), ("messages", "{messages.size}")])
+    request.compute(() => render(reports.report_on(messages)))
+  })
+
+  http.json_of(200, body)
 }

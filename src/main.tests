@@ -3,8 +3,8 @@ import tasks
 import server/access_test { Customer }
 import server/request_search
 import server/scenarios {
-  Reply, TestClient, anonymous, as_user, becomes_true, count_files_containing, day, kill,
-  power_loss, start, wait,
+  Reply, TestClient, anonymous, as_user, becomes_true, checkpoint, count_files_containing, day,
+  kill, power_loss, start, wait,
 }
 import server/scenarios_disk { disk_store_rows }
 import server/two_worlds
@@ -190,6 +190,60 @@ test "a trace has a match report and latency figures" with scenarios {
     figures = ann.get("{trace}/latency")
     expect figures.int_at("all.mean_us") == 27_500
       and figures.int_at("unambiguous.max_us") == 15_000
+  })
+}
+
+test "a report is worked out once for the whole team, until its trace changes" with scenarios {
+  (view, field) = each(("report", "pairs.0.latency_us"), ("latency", "all.max_us"))
+  with_server(() => {
+    (ann, bo) = (sign_up("ann"), sign_up("bo"))
+    path = investigate(ann)
+    trace = "{path}/traces/t"
+    expect ann.put("{path}/team/bo", "").status() == 204
+    expect ann.put(trace, one_pair("7", 1), :text).status() == 201
+
+    first = checkpoint()
+    expect ann.get("{trace}/{view}").int_at(field) == 1_000_000
+    expect first.was_logged("match trace")
+
+    wait(day)
+    expect ann.put("{path}/traces/other", capture, :text).status() == 201
+    later = checkpoint()
+    expect bo.get("{trace}/{view}").int_at(field) == 1_000_000
+    expect not later.was_logged("match trace")
+
+    expect bo.put(trace, one_pair("7", 2), :text).status() == 200
+    expect ann.get("{trace}/{view}").int_at(field) == 2_000_000
+
+    // What's still in the cache can't be reached without the trace, or from outside the team.
+    expect ann.delete("{path}/team/bo").status() == 204
+    expect bo.get("{trace}/{view}").status() == 404
+    expect ann.delete(trace).status() == 204
+    expect ann.get("{trace}/{view}").status() == 404
+  })
+}
+
+test "reports that are read while a trace is replaced leave nothing stale" with scenarios {
+  with_server(() => {
+    ann = sign_up("ann")
+    trace = "{investigate(ann)}/traces/t"
+    expect ann.put(trace, one_pair("7", 1), :text).status() == 201
+
+    // Two tasks replace the trace, and two read it.
+    _ = simulate(only: [], () => tasks.map_index(4, i => {
+      if i < 2 {
+        expect ann.put(trace, one_pair("7", i + 2), :text).status() == 200
+      } else {
+        expect ann.get("{trace}/latency").int_at("all.max_us") is 1_000_000 | 2_000_000 | 3_000_000
+      }
+    }))
+
+    expect ann.get(trace).body
+      == one_pair("7", ann.get("{trace}/latency").int_at("all.max_us") / 1_000_000)
+    for seconds in 1..=3 {
+      expect ann.put(trace, one_pair("7", seconds), :text).status() == 200
+      expect ann.get("{trace}/latency").int_at("all.max_us") == seconds * 1_000_000
+    }
   })
 }
 
