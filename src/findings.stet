@@ -3,16 +3,19 @@ import json { Json, RawJson }
 import logging
 import server/cached
 import server/http { Request, Response, SignedIn }
+import server/sheets
 import server/store
 import server/verbs { Verbs }
 import ./access
 import ./latency
+import ./problem_sheet
 import ./reports { Report }
 import ./state { database, TraceName }
 
 pub fn add_routes(edit router: http.Router<Text>) {
   router.read("GET /investigations/:id/traces/:name/report", match_report)
   router.read("GET /investigations/:id/traces/:name/latency", latency_summary)
+  router.read("GET /investigations/:id/traces/:name/problems.csv", download_problems)
 }
 
 fn match_report(caller: SignedIn<Text>, request: Request, id: Str, name: TraceName) -> Response {
@@ -22,6 +25,21 @@ fn match_report(caller: SignedIn<Text>, request: Request, id: Str, name: TraceNa
 fn latency_summary(caller: SignedIn<Text>, request: Request, id: Str, name: TraceName) -> Response {
   cached_reply("latency_summary", caller, request, id, name, report => {
     json.encode_raw(latency.summarize(report.pairs))
+  })
+}
+
+fn download_problems(
+  caller: SignedIn<Text>,
+  request: Request,
+  id: Str,
+  name: TraceName,
+) -> Response {
+  database.read(request, state => {
+    report = reports.report_on(access.viewer_for(state, caller, id).messages(state, name))
+    sheets.download(
+      "{name.trim_suffix(".csv")}-problems.csv",
+      problem_sheet.sheet_of(report.problems),
+    )
   })
 }
 

@@ -193,6 +193,23 @@ test "a trace has a match report and latency figures" with scenarios {
   })
 }
 
+test "a trace's problems are downloaded as a sheet" with scenarios {
+  with_server(() => {
+    ann = sign_up("ann")
+    trace = "{investigate(ann)}/traces/site4.csv"
+    expect ann.put(trace, capture, :text).status() == 201
+
+    sheet = ann.get("{trace}/problems.csv")
+    expect sheet.header("content-type") == "text/csv; charset=utf-8"
+    expect sheet.header("content-disposition").contains("site4-problems.csv")
+    expect sheet.body
+      == "\u{feff}"
+        + "problem,transaction_id,line,timestamp,open_request_line,open_request_timestamp\r\n"
+        + "reused_id,17,5,2027-01-07T08:00:00.030Z,2,2027-01-07T08:00:00.000Z\r\n"
+        + "orphan_response,99,7,2027-01-07T08:00:00.050Z,,\r\n"
+  })
+}
+
 test "a report is worked out once for the whole team, until its trace changes" with scenarios {
   (view, field) = each(("report", "pairs.0.latency_us"), ("latency", "all.max_us"))
   with_server(() => {
@@ -296,7 +313,7 @@ test "nobody outside the team can tell that it has a trace" with scenarios {
       outsiders: [bo, anonymous()],
       () => ann.put(trace, capture, :text),
     )
-    worlds.also_get([trace, "{trace}/report", "{trace}/latency"])
+    worlds.also_get([trace, "{trace}/report", "{trace}/latency", "{trace}/problems.csv"])
   })
 }
 
