@@ -1,5 +1,6 @@
 // The routes that show what was found in a trace.
-import json { Json, RawJson }
+import error
+import json { Json }
 import logging
 import server/cached
 import server/http { Request, Response, SignedIn }
@@ -9,7 +10,7 @@ import server/verbs { Verbs }
 import ./access
 import ./latency
 import ./problem_sheet
-import ./reports { Report }
+import ./reports { PageNumber, Report }
 import ./state { database, TraceName }
 
 pub fn add_routes(edit router: http.Router<Text>) {
@@ -18,14 +19,32 @@ pub fn add_routes(edit router: http.Router<Text>) {
   router.read("GET /investigations/:id/traces/:name/problems.csv", download_problems)
 }
 
-fn match_report(caller: SignedIn<Text>, request: Request, id: Str, name: TraceName) -> Response {
-  cached_reply("match_report", caller, request, id, name, report => json.encode_raw(report))
+data Wanted is http.Query { page: PageNumber = 1 }
+
+fn match_report(
+  caller: SignedIn<Text>,
+  request: Request,
+  id: Str,
+  name: TraceName,
+  wanted: Wanted,
+) -> reports.Page {
+  cached_view(
+    caller,
+    request,
+    id,
+    name,
+    "page {wanted.page}",
+    report => error.found(report.page(wanted.page)),
+  )
 }
 
-fn latency_summary(caller: SignedIn<Text>, request: Request, id: Str, name: TraceName) -> Response {
-  cached_reply("latency_summary", caller, request, id, name, report => {
-    json.encode_raw(latency.summarize(report.pairs))
-  })
+fn latency_summary(
+  caller: SignedIn<Text>,
+  request: Request,
+  id: Str,
+  name: TraceName,
+) -> latency.Summary {
+  cached_view(caller, request, id, name, "latency", report => latency.summarize(report.pairs))
 }
 
 fn download_problems(
@@ -45,18 +64,18 @@ fn download_problems(
 
 // A cache entry's key. A trace that changes has another hash, so its old entries are never asked
 // for again, and nothing has to remove them.
-data TraceVersion is Json { investigation: Text, name: Text, sha256: Text }
+data CacheKey is Json { investigation: Text, name: Text, sha256: Text, view: Text }
 
-// Replies with what `render` makes of the trace's report. That's kept as JSON text, since decoding
-// a large report and encoding it again would cost as much as matching it afresh.
-fn cached_reply(
-  cache: Literal,
+// Returns what `make_view` makes of the trace's report. That's cached under the name `view`, which
+// has to tell it from every other view of the same report.
+fn cached_view<T: Json + Copy + Owned>(
   caller: SignedIn<Text>,
   request: Request,
   id: Str,
   name: TraceName,
-  render: pure fn(Report) -> RawJson,
-) -> Response {
+  view: Str,
+  make_view: pure fn(Report) -> T fails error.Error,
+) -> T {
   // The key and the messages come from one snapshot. Otherwise an upload between the two reads
   // would put the new trace's report under the old one's key.
   snapshot = database.state()
@@ -66,15 +85,13 @@ fn cached_reply(
     access.viewer_for(state, caller, id).trace(state, name).file.sha256
   })
 
-  version = TraceVersion { investigation: id, name, sha256 }
-  body = cached.any_answer(cache, forever, version, () => {
+  key = CacheKey { investigation: id, name, sha256, view }
+  cached.any_answer("report_views", forever, key, () => {
     messages = store.read_state(copy snapshot, state => {
       access.viewer_for(state, caller, id).messages(state, name)
     })
 
-    logging.info("match trace", [("cache", "{cache}"), ("messages", "{messages.size}")])
-    request.compute(() => render(reports.report_on(messages)))
+    logging.info("match trace", [("messages", "{messages.size}")])
+    request.compute(() => make_view(reports.report_on(messages)))
   })
-
-  http.json_of(200, body)
 }

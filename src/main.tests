@@ -186,6 +186,8 @@ test "a trace has a match report and latency figures" with scenarios {
     expect report.text_at("problems.0.kind") == "reused_id"
     expect report.text_at("problems.1.kind") == "orphan_response"
     expect report.int_at("unanswered.0.request.line") == 5
+    expect ann.get("{trace}/report?page=2").status() == 404
+    expect ann.get("{trace}/report?page=0").status() == 400
 
     figures = ann.get("{trace}/latency")
     expect figures.int_at("all.mean_us") == 27_500

@@ -34,8 +34,6 @@ pub data Report {
   unanswered: List<Unanswered> = [],
 }
 
-pub Report is Json
-
 pub fn report_on(messages: [Message]) -> Report {
   outcomes = matching.match_messages(messages)
   var report = Report {}
@@ -92,4 +90,50 @@ fn problem(kind: ProblemKind, message: Message, open_request: Place?) -> Problem
 
 fn place_of(message: Message) -> Place {
   Place { line: message.line, timestamp: message.timestamp }
+}
+
+const page_size = 5_000
+
+pub type PageNumber = Int where it >= 1
+pub data Totals { pairs: Size, orphan_responses: Int, reused_ids: Int, unanswered: Size }
+
+// Part of each of a report's lists. `totals` counts the whole report.
+pub data Page {
+  page: Int,
+  pages: Int,
+  totals: Totals,
+  pairs: List<Pair>,
+  problems: List<Problem>,
+  unanswered: List<Unanswered>,
+}
+
+pub Page is Json
+
+// Returns none past the last page. An empty report has one page.
+pub fn Report.page(self, number: PageNumber, size: Int = page_size) -> Page? {
+  require size >= 1
+
+  longest = max(@pairs.size, max(@problems.size, @unanswered.size))
+  pages = max(longest.ceil_div(size), 1)
+  if number > pages { return none }
+
+  skipped = (number - 1) * size
+  Page {
+    page: number,
+    pages,
+    totals: Totals {
+      pairs: @pairs.size,
+      orphan_responses: @problems.count(it => it.kind is :orphan_response),
+      reused_ids: @problems.count(it => it.kind is :reused_id),
+      unanswered: @unanswered.size,
+    },
+    pairs: part_of(@pairs, skipped, size),
+    problems: part_of(@problems, skipped, size),
+    unanswered: part_of(@unanswered, skipped, size),
+  }
+}
+
+// A short list has ended before the report's later pages.
+fn part_of<T: Copy + Owned>(items: [T], skipped: Int, size: Int) -> List<T> {
+  if skipped >= items.size { [] } else { copy items[skipped..].first_items(size) }
 }

@@ -4,9 +4,11 @@ fn pairs_of(script: Str) -> List<Pair> { report_on(scripted(script)).pairs }
 
 test "a report has the pairs, the problems and the requests that were left open" {
   report = report_on(scripted(">a@1000 >a@2000 <b@3000 <a@3250"))
-  expect json.encode(report)
+  expect json.encode(report.page(1) else panic("there's always a first page"))
     == [
-      `{"pairs":[{"transaction_id":"a",`,
+      `{"page":1,"pages":1,`,
+      `"totals":{"pairs":1,"orphan_responses":1,"reused_ids":1,"unanswered":1},`,
+      `"pairs":[{"transaction_id":"a",`,
       `"request":{"line":2,"timestamp":"1970-01-01T00:00:00.001Z"},`,
       `"response":{"line":5,"timestamp":"1970-01-01T00:00:00.003250Z"},`,
       `"latency_us":2250,"ambiguous":true}],`,
@@ -33,7 +35,7 @@ test "a latency may span all the years that a timestamp can have" {
 
   report = report_on(messages)
   expect report.pairs[0].latency_us == 315_569_519_999_999_999
-  expect json.encode(report).contains("9999-12-31T23:59:59.999999Z")
+  expect json.encode(report.pairs).contains("9999-12-31T23:59:59.999999Z")
 }
 
 test "pairs are ambiguous from a reuse until the ID is free again" {
@@ -99,4 +101,21 @@ test "no message is left out of the report, or accounted for twice" (steps: List
     + report.unanswered.map(it => it.request.line)
 
   expect lines.sorted() == messages_of(steps).map(message => message.line)
+}
+
+test "the pages add up to the whole report" (steps: List<Step>) {
+  (report, size) = (report_on(messages_of(steps)), each(1, 3))
+  var joined = Report {}, number = 1
+  while report.page(number, size) is some(page) {
+    longest = max(page.pairs.size, max(page.problems.size, page.unanswered.size))
+    expect longest <= size and (longest > 0 or steps.is_empty())
+    expect (number == page.pages) == (report.page(number + 1, size) is none)
+    joined.pairs += page.pairs
+    joined.problems += page.problems
+    joined.unanswered += page.unanswered
+    number += 1
+  }
+
+  expect number > 1 and joined == report
+  expect report.page(Int.max_value(), size) is none
 }
