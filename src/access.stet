@@ -23,7 +23,16 @@ pub fn Viewer.trace(self, state: State, name: Str) -> Trace {
 }
 
 pub fn Viewer.messages(self, state: State, name: Str) -> List<Message> {
-  error.found(@read(error.found(state.contents.get((@reader.owner, name))))).messages
+  trace = @trace(state, name)
+  var messages = List<Message>()
+  for row in state.batches.all().under(trace.version) {
+    batch = @read(row.value()) else panic("a trace and its batches have the same owner")
+    messages.extend(batch.messages)
+  }
+
+  // A report on part of a trace would show orphans that aren't there.
+  if messages.size != trace.message_count { panic("a trace has all of its batches") }
+  messages
 }
 
 pub fn Viewer.require_lead(self) {

@@ -62,9 +62,9 @@ fn download_problems(
   })
 }
 
-// A cache entry's key. A trace that changes has another hash, so its old entries are never asked
+// A cache entry's key. A trace that changes has a new version, so its old entries are never asked
 // for again, and nothing has to remove them.
-data CacheKey is Json { investigation: Text, name: Text, sha256: Text, view: Text }
+data CacheKey is Json { version: Text, view: Text }
 
 // Returns what `make_view` makes of the trace's report. That's cached under the name `view`, which
 // has to tell it from every other view of the same report.
@@ -81,11 +81,11 @@ fn cached_view<T: Json + Copy + Owned>(
   snapshot = database.state()
 
   // Access is checked on every request, before the cache is asked.
-  sha256 = store.read_state(copy snapshot, state => {
-    access.viewer_for(state, caller, id).trace(state, name).file.sha256
+  version = store.read_state(copy snapshot, state => {
+    access.viewer_for(state, caller, id).trace(state, name).version
   })
 
-  key = CacheKey { investigation: id, name, sha256, view }
+  key = CacheKey { version, view }
   cached.any_answer("report_views", forever, key, () => {
     messages = store.read_state(copy snapshot, state => {
       access.viewer_for(state, caller, id).messages(state, name)

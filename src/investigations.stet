@@ -58,9 +58,9 @@ fn show(caller: SignedIn<Text>, request: Request, id: Str) -> Details {
 }
 
 fn delete(caller: SignedIn<Text>, request: Request, id: Str) -> Response {
-  database.write(request, caller, (state, _) => {
+  database.write(request, caller, (state, tx) => {
     access.viewer_for(state, caller, id).require_lead()
-    state.remove_investigation(id)
+    state.remove_investigation(tx, id)
     http.empty(204)
   })
 }

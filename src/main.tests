@@ -165,7 +165,8 @@ test "an upload that races with its investigation's deletion leaves nothing behi
     }))
 
     expect statuses[0] == 204 and statuses[1] is 201 | 404
-    expect disk_store_rows("traces").is_empty() and disk_store_rows("contents").is_empty()
+    expect disk_store_rows("traces").is_empty()
+    expect becomes_true(1m, () => disk_store_rows("batches").is_empty())
     expect becomes_true(1m, () => count_files_containing("17,retry") == 0)
   })
 }
@@ -192,6 +193,31 @@ test "a trace has a match report and latency figures" with scenarios {
     figures = ann.get("{trace}/latency")
     expect figures.int_at("all.mean_us") == 27_500
       and figures.int_at("unambiguous.max_us") == 15_000
+  })
+}
+
+test "a long trace is matched across its batches, which go when it's replaced" with scenarios {
+  set_time_limit(2m)
+  with_server(() => {
+    ann = sign_up("ann")
+    trace = "{investigate(ann)}/traces/t"
+    var file = "timestamp,direction,transaction_id\n"
+    for id in 0..5_001 { file.add("2027-01-07T08:00:00Z,request,{id}\n") }
+    for id in reverse 0..5_001 { file.add("2027-01-07T08:00:01Z,response,{id}\n") }
+    expect ann.put(trace, file, :text).status() == 201
+
+    expect ann.get("{trace}/report").int_at("pairs.size") == 5_000
+    last = ann.get("{trace}/report?page=2")
+    expect last.int_at("pages") == 2 and last.int_at("totals.pairs") == 5_001
+    expect last.int_at("pairs.0.request.line") == 2
+      and last.int_at("pairs.0.response.line") == 10_003
+    expect disk_store_rows("batches").size == 3
+
+    expect ann.put(trace, capture, :text).status() == 200
+    kill()
+    start([])
+    expect becomes_true(1m, () => disk_store_rows("batches").size == 1)
+    expect ann.get("{trace}/report").int_at("totals.pairs") == 2
   })
 }
 

@@ -1,5 +1,6 @@
 // The stored data, and the rules that every change to it has to follow.
 import server/attachments
+import server/jobs
 import server/private_rows { Private }
 import server/saved_state { Tx }
 import server/store
@@ -26,19 +27,32 @@ InvestigationIndexes is store.Indexes<Text, Investigation> {
 
 pub type TraceName = Text where 1 <= it.char_count() <= 200
 
-// `file` is the upload, exactly as it was sent.
-pub data Trace { file: attachments.File, message_count: Size, uploaded_at: Moment }
+// `file` is the upload, exactly as it was sent. Each upload has a new `version`.
+pub data Trace { file: attachments.File, version: Text, message_count: Size, uploaded_at: Moment }
 
-// What was read from a trace's file.
-pub data Contents { messages: List<Message> }
+// Some of the messages that were read from a trace's file. A batch stays under the 1 MB that the
+// store advises for a row.
+pub data Batch { messages: List<Message> }
 
-// `traces` and `contents` are keyed by investigation and name, and a row's owner is its
-// investigation. Only this module can edit them, which keeps the two in step.
+const batch_size = 5_000
+
+data DiscardIndexes { due: store.Due }
+
+DiscardIndexes is store.Indexes<Text, Moment> {
+  fn add_keys(edit self, _version: Text, discarded_at: Moment) { @due.add(discarded_at) }
+}
+
+// `traces` is keyed by investigation and name, and `batches` by version and position. A row of
+// either is owned by its investigation. Only this module can edit them, which keeps them in step.
+//
+// `discarded` has the versions whose batches are still to be removed. That's done in the
+// background, since an investigation may have more than one change can get through.
 pub type State {
   investigations: store.Table<Text, Investigation, store.InMemory, InvestigationIndexes> =
     store.Table(),
   pub readonly traces: store.Table<(Text, Text), Private<Trace>> = store.Table(),
-  pub readonly contents: store.Table<(Text, Text), Private<Contents>, store.OnDisk> = store.Table(),
+  pub readonly batches: store.Table<(Text, Int), Private<Batch>, store.OnDisk> = store.Table(),
+  discarded: store.Table<Text, Moment, store.InMemory, DiscardIndexes> = store.Table(),
 }
 
 pub State is store.Tables
@@ -72,41 +86,54 @@ pub fn State.remove_teammate(edit self, id: Str, member: Str) {
   _ = @investigations.update(id, it => it.teammates.retain(other => other != member))
 }
 
-pub fn State.remove_investigation(edit self, id: Str) {
-  for (_, name) in @traces.all().under(id).keys() { @remove_trace(id, name) }
+pub fn State.remove_investigation(edit self, tx: Tx, id: Str) {
+  for (_, name) in @traces.all().under(id).keys() { @remove_trace(tx, id, name) }
   @investigations.remove(id)
 }
 
 // Adds a trace, or replaces the one with this name. `messages` are those that `file` holds.
 pub fn State.put_trace(
   edit self,
+  edit tx: Tx,
   id: Str,
   name: TraceName,
   file: attachments.File,
   messages: [Message],
-  now: Moment,
 ) {
-  @traces.put((id, name), Private(id, Trace {
-    file,
-    message_count: messages.size,
-    uploaded_at: now,
-  }))
+  @remove_trace(tx, id, name)
+  version = tx.new_id()
+  for position, batch in messages.chunks(batch_size).list() {
+    @batches.insert((version, position), Private(id, Batch { messages: batch }))
+  }
 
-  @contents.put((id, name), Private(id, Contents { messages }))
+  trace = Trace { file, version, message_count: messages.size, uploaded_at: tx.now }
+  @traces.insert((id, name), Private(id, trace))
 }
 
-pub fn State.remove_trace(edit self, id: Str, name: Str) {
+pub fn State.remove_trace(edit self, tx: Tx, id: Str, name: Str) {
+  stored = @traces.get((id, name)) else return
+  trace = stored.read(private_rows.read_as(id)) else panic("a trace is owned by its investigation")
+  @discarded.insert(trace.version, tx.now)
   @traces.remove((id, name))
-  @contents.remove((id, name))
+}
+
+// Runs for as long as the server does.
+pub fn sweep_discarded() {
+  jobs.when_due(database, state => state.discarded.times(it => it.due), State.sweep)
+}
+
+fn State.sweep(edit self, edit _tx: Tx, version: Str) {
+  _ = @batches.remove_range(:under(version))
+  @discarded.remove(version)
 }
 
 // Deletes what a removed member led, and takes them off other teams. The library calls it as that
 // member.
 pub fn State.remove_member(edit self, edit tx: Tx, _member_id: Str) {
   // A new table won't compile until it's listed here.
-  State { investigations: _, traces: _, contents: _ } = self
+  State { investigations: _, traces: _, batches: _, discarded: _ } = self
   for id in @investigations.all_with_key(it => it.lead, tx.user_id).keys() {
-    @remove_investigation(id)
+    @remove_investigation(tx, id)
   }
 
   for id in @investigations.all_with_key(it => it.team, tx.user_id).keys() {
@@ -120,9 +147,8 @@ pub State is saved_state.Stored {
 
   // This runs after every change, whichever route made it. If a rule is broken, nothing is saved.
   fn rules(before: State, after: State, edit tx: Tx) {
-    // A new table won't compile until it's listed here. `contents` changes only with `traces`, and
-    // a rule about it would read its large rows back from the disk.
-    State { investigations, traces, contents: _ } = after
+    // A new table won't compile until it's listed here. `batches` and `discarded` follow `traces`.
+    State { investigations, traces, batches: _, discarded: _ } = after
 
     by_lead = investigations.all_changes(before.investigations, (_, was, now) => {
       may_change(tx.user_id, was, now)

@@ -6,7 +6,7 @@ import server/rules
 import server/verbs { Verbs }
 import ./access
 import ./investigations { Wanted }
-import ./state { database, Trace, TraceName }
+import ./state { database, sweep_discarded, Trace, TraceName }
 import ./traces
 
 const max_trace_bytes = 10 << 20
@@ -19,6 +19,7 @@ pub fn add_routes(edit router: http.Router<Text>) {
   router.read("GET /investigations/:id/traces", list)
   router.stream("GET /investigations/:id/traces/:name", download)
   router.write("DELETE /investigations/:id/traces/:name", delete)
+  router.background(() => sweep_discarded())
 }
 
 data Entry is Json { name: Text, bytes: Int, messages: Size, uploaded_at: Moment }
@@ -53,7 +54,7 @@ fn upload(
       // The caller may have been taken off the team since the check above.
       viewer = access.viewer_for(state, caller, id)
       status: u16 = if state.traces.has((id, name)) { 200 } else { 201 }
-      state.put_trace(id, name, files[0], messages, tx.now)
+      state.put_trace(edit tx, id, name, files[0], messages)
       http.json_of(status, entry_for(name, viewer.trace(state, name)))
     },
   )
@@ -93,9 +94,9 @@ fn download(
 }
 
 fn delete(caller: SignedIn<Text>, request: Request, id: Str, name: TraceName) -> Response {
-  database.write(request, caller, (state, _) => {
+  database.write(request, caller, (state, tx) => {
     _ = access.viewer_for(state, caller, id).trace(state, name)  // This fails unless there is one.
-    state.remove_trace(id, name)
+    state.remove_trace(tx, id, name)
     http.empty(204)
   })
 }
