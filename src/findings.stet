@@ -14,9 +14,13 @@ import ./reports { PageNumber, Report }
 import ./state { database, TraceName }
 
 pub fn add_routes(edit router: http.Router<Text>) {
-  router.read("GET /investigations/:id/traces/:name/report", match_report)
-  router.read("GET /investigations/:id/traces/:name/latency", latency_summary)
-  router.read("GET /investigations/:id/traces/:name/problems.csv", download_problems)
+  // The largest trace takes about the usual limit of 250 ms. `Options.slow` isn't enough, since it
+  // doesn't cover the cache's encoding of an answer.
+  router.with(http.Options { cpu: 5s }, group => {
+    group.read("GET /investigations/:id/traces/:name/report", match_report)
+    group.read("GET /investigations/:id/traces/:name/latency", latency_summary)
+    group.read("GET /investigations/:id/traces/:name/problems.csv", download_problems)
+  })
 }
 
 data Wanted is http.Query { page: PageNumber = 1 }
@@ -53,12 +57,11 @@ fn download_problems(
   id: Str,
   name: TraceName,
 ) -> Response {
-  database.read(request, state => {
-    report = reports.report_on(access.viewer_for(state, caller, id).messages(state, name))
-    sheets.download(
-      "{name.trim_suffix(".csv")}-problems.csv",
-      problem_sheet.sheet_of(report.problems),
-    )
+  messages =
+    database.read(request, state => access.viewer_for(state, caller, id).messages(state, name))
+  request.compute(() => {
+    sheet = problem_sheet.sheet_of(reports.report_on(messages).problems)
+    sheets.download("{name.trim_suffix(".csv")}-problems.csv", sheet)
   })
 }
 

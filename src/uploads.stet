@@ -12,7 +12,7 @@ import ./traces
 const max_trace_bytes = 10 << 20
 
 pub fn add_routes(edit router: http.Router<Text>) {
-  router.with(http.Options { max_body: max_trace_bytes }, group => {
+  router.with(http.Options { max_body: max_trace_bytes, cpu: 2s }, group => {
     group.write("PUT /investigations/:id/traces/:name", upload)
   })
 
