@@ -11,12 +11,19 @@ pub check Viewer { pub readonly investigation: Investigation, member: Text, read
 
 // Anyone else gets 404, as if there were no such investigation.
 pub fn viewer_for(state: State, caller: http.SignedIn<Text>, id: Str) -> Viewer {
+  claim succeeds == state.is_on_team(caller.id, id)
+  claim if succeeds { result.reader.owner == id }
+
   investigation = error.found(state.investigation_for(caller.id, id))
   Viewer { investigation, member: caller.id, reader: private_rows.read_as(id) }
 }
 
 // Returns none for another investigation's row.
-pub fn Viewer.read<T: Copy + Owned>(self, stored: Private<T>) -> T? { stored.read(@reader) }
+pub fn Viewer.read<T: Copy + Owned>(self, stored: Private<T>) -> T? {
+  claim if result is not none { stored.owner == @reader.owner }
+
+  stored.read(@reader)
+}
 
 pub fn Viewer.trace(self, state: State, name: Str) -> Trace {
   error.found(@read(error.found(state.traces.get((@reader.owner, name)))))

@@ -66,8 +66,15 @@ pub fn State.start_investigation(edit self, edit tx: Tx, title: Title) -> Text {
   id
 }
 
-// Returns none unless `member` is on its team.
+pub spec fn State.is_on_team(self, member: Str, id: Str) -> Bool {
+  @investigations.row(id) is some(investigation)
+    and (investigation.lead == member
+      or any teammate in investigation.teammates { teammate == member })
+}
+
 pub fn State.investigation_for(self, member: Str, id: Str) -> Investigation? {
+  claim (result is not none) == @is_on_team(member, id)
+
   investigation = try @investigations.get(id)
   if investigation.includes(member) { investigation } else { none }
 }
