@@ -389,3 +389,20 @@ test "an old session needs the password to delete the account" with scenarios {
     expect ann.call("DELETE", "/me", `{"password":"ann password"}`).status() == 204
   })
 }
+
+test "a lead's investigations go with their account, but a teammate's uploads stay" with scenarios {
+  with_server(() => {
+    (ann, bo) = (sign_up("ann"), sign_up("bo"))
+    (anns, bos) = (investigate(ann), investigate(bo))
+    expect ann.put("{anns}/team/bo", "").status() == 204
+    expect bo.put("{bos}/team/ann", "").status() == 204
+    for path in [anns, bos] {
+      expect ann.put("{path}/traces/t", capture, :text).status() == 201
+    }
+
+    expect ann.delete("/me").status() == 204
+    expect becomes_true(1m, () => bo.get(anns).status() == 404)
+    expect bo.get(bos).int_at("team.size") == 1
+    expect bo.get("{bos}/traces/t").body == capture
+  })
+}
