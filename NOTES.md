@@ -19,3 +19,20 @@
 5. A latency is the time from a request to its response, and is never negative.
 6. A report is always of the trace as it is now, and an upload that was acknowledged isn't lost.
 7. Only an investigation's team can see or change its traces.
+
+## Other rules
+- IDs are compared as text, so `7` and `07` differ, as do `a` and `A`. Spaces around a cell are
+  ignored, and so is the case of a direction or a column's name. A file may have 1,000 columns.
+- A file with only a header is a trace with an empty report.
+- A request that's still open when the trace ends isn't a problem message, so it's not on the sheet.
+- A pair with no latency is left out of the figures, and counted as `pairs_without_latency`.
+- The mean is rounded down, and percentiles are by nearest rank.
+- The sheet puts a `'` before an ID that a spreadsheet might run or convert, such as `=A1` or `007`.
+- Uploading to a name that's in use replaces that trace, and the last upload wins. An upload
+  ignores an `idempotency-key`.
+- Anyone may sign up. A lead adds a teammate without asking them, and can't leave or hand over.
+- When a lead closes their account, their investigations are deleted for the whole team. What a
+  teammate uploaded stays when they leave.
+- A member leads at most 1,000 investigations, each with at most 100 teammates. Their traces count
+  against the lead, who may have 5,000 of them and 1 GiB in all.
+- A title or a trace's name has 1 to 200 characters.
