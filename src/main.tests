@@ -6,7 +6,6 @@ import server/scenarios {
   Reply, TestClient, anonymous, as_user, becomes_true, checkpoint, count_files_containing, day,
   kill, power_loss, start, wait,
 }
-import server/scenarios_disk { disk_store_rows }
 import server/two_worlds
 
 fn with_server(scenario: fn()) { scenarios.run(main, scenario) }
@@ -165,8 +164,8 @@ test "an upload that races with its investigation's deletion leaves nothing behi
     }))
 
     expect statuses[0] == 204 and statuses[1] is 201 | 404
-    expect disk_store_rows("traces").is_empty()
-    expect becomes_true(1m, () => disk_store_rows("batches").is_empty())
+
+    // The file would stay for as long as any row held it.
     expect becomes_true(1m, () => count_files_containing("17,retry") == 0)
   })
 }
@@ -196,7 +195,7 @@ test "a trace has a match report and latency figures" with scenarios {
   })
 }
 
-test "a long trace is matched across its batches, which go when it's replaced" with scenarios {
+test "a long trace is matched across its batches, and can be replaced" with scenarios {
   set_time_limit(2m)
   with_server(() => {
     ann = sign_up("ann")
@@ -211,12 +210,10 @@ test "a long trace is matched across its batches, which go when it's replaced" w
     expect last.int_at("pages") == 2 and last.int_at("totals.pairs") == 5_001
     expect last.int_at("pairs.0.request.line") == 2
       and last.int_at("pairs.0.response.line") == 10_003
-    expect disk_store_rows("batches").size == 3
 
     expect ann.put(trace, capture, :text).status() == 200
     kill()
     start([])
-    expect becomes_true(1m, () => disk_store_rows("batches").size == 1)
     expect ann.get("{trace}/report").int_at("totals.pairs") == 2
   })
 }

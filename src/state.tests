@@ -19,6 +19,10 @@ fn add_investigation(edit state: State, id: Str, lead: Str) {
   state.investigations.put(id, Investigation { title: "Dropped calls", lead })
 }
 
+fn sweep_all(edit state: State, edit tx: Tx) {
+  for version in state.discarded.all().keys() { state.sweep(edit tx, version) }
+}
+
 // Returns whether the rules let `user_id` make this edit to the sample.
 fn is_allowed(user_id: Str, make_edit: fn(edit State, edit Tx)) -> Bool {
   var tx = saved_state.fake_tx(user_id, Moment.epoch())
@@ -79,6 +83,26 @@ test "a member leads at most 1,000 investigations" {
   })
 }
 
+test "the sweep removes every batch of a replaced or deleted trace, and no others" {
+  var state = State {}, tx = saved_state.fake_tx("ann", Moment.epoch())
+  state.put_trace(
+    edit tx,
+    "a",
+    "t",
+    attachments.fake_file(),
+    samples.scripted(">a ".repeat(10_001)),
+  )
+  expect state.batches.size() == 3
+
+  add_trace(edit state, edit tx, "a", "t")
+  sweep_all(edit state, edit tx)
+  expect state.batches.size() == 1
+
+  state.remove_investigation(tx, "a")
+  sweep_all(edit state, edit tx)
+  expect state.batches.size() == 0 and state.discarded.size() == 0
+}
+
 test "a removed member's investigations are deleted, and nobody else's are" {
   var tx = saved_state.fake_tx("ann", Moment.epoch())
   var state = sample(edit tx)
@@ -86,7 +110,7 @@ test "a removed member's investigations are deleted, and nobody else's are" {
   for member in ["ann", "bo"] { state.add_teammate("c", member) }
   add_trace(edit state, edit tx, "c", "t")
   state.remove_member(edit tx, "ann")
-  for version in state.discarded.all().keys() { state.sweep(edit tx, version) }
+  sweep_all(edit state, edit tx)
   expect state.traces.all().keys() == [("c", "t")]
   expect state.batches.all().values().map(batch => batch.owner) == ["c"]
   expect state.investigations.all().keys() == ["c"]
