@@ -113,6 +113,25 @@ pub Page is Json
 pub fn Report.page(self, number: PageNumber, size: Int = page_size) -> Page? {
   require size >= 1
 
+  // There's a page for as long as any list has something left to show, and `pages` counts them.
+  claim (result is not none) == @has_page(number, size)
+  claim if result is some(page) {
+    page.page == number and @has_page(page.pages, size) and not @has_page(page.pages + 1, size)
+  }
+
+  claim if result is some(page) {
+    page.totals.pairs == @pairs.size
+      and page.totals.orphan_responses == @problems.count(it => it.kind is :orphan_response)
+      and page.totals.reused_ids == @problems.count(it => it.kind is :reused_id)
+      and page.totals.unanswered == @unanswered.size
+  }
+
+  claim if result is some(page) {
+    page.pairs == share(@pairs, number, size)
+      and page.problems == share(@problems, number, size)
+      and page.unanswered == share(@unanswered, number, size)
+  }
+
   longest = max(@pairs.size, max(@problems.size, @unanswered.size))
   pages = max(longest.ceil_div(size), 1)
   if number > pages { return none }
@@ -131,6 +150,17 @@ pub fn Report.page(self, number: PageNumber, size: Int = page_size) -> Page? {
     problems: part_of(@problems, skipped, size),
     unanswered: part_of(@unanswered, skipped, size),
   }
+}
+
+spec fn Report.has_page(self, number: Int, size: Int) -> Bool {
+  skipped = (number - 1) * size
+  number == 1 or (number > 1 and skipped < max(@pairs.size, max(@problems.size, @unanswered.size)))
+}
+
+// The items that belong on a page. Each page starts where the one before it ended.
+spec fn share<T: Exact>(items: [T], number: Int, size: Int) -> [T] {
+  if number < 1 or size < 1 { return [] }
+  items[min((number - 1) * size, items.size)..min(number * size, items.size)]
 }
 
 // A short list has ended before the report's later pages.

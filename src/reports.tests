@@ -1,4 +1,4 @@
-import ./samples { Step, messages_of, scripted }
+import ./samples { SampleId, Step, messages_of, scripted }
 
 fn pairs_of(script: Str) -> List<Pair> { report_on(scripted(script)).pairs }
 
@@ -118,4 +118,30 @@ test "the pages add up to the whole report" (steps: List<Step>) {
 
   expect number > 1 and joined == report
   expect report.page(Int.max_value(), size) is none
+}
+
+test "every page has the whole report's totals, each from its own list" {
+  report = report_on(scripted("<c <c >a <a >b >b >b >b >b <b <b >b"))
+  page = report.page(each(1..=4), 2) else panic("seven problems fill four pages")
+  expect page.totals == Totals { pairs: 3, orphan_responses: 2, reused_ids: 5, unanswered: 4 }
+}
+
+test "the totals agree with a count of the open requests" (steps: List<Step>) {
+  var totals = Totals { pairs: 0, orphan_responses: 0, reused_ids: 0, unanswered: 0 }
+  var open = Map<SampleId, Size>()
+  for step in steps {
+    edit waiting = open.get_or_insert(step.id, 0)
+    if step.direction is :request {
+      if waiting > 0 { totals.reused_ids += 1 }
+      waiting += 1
+    } else if waiting > 0 {
+      totals.pairs += 1
+      waiting -= 1
+    } else {
+      totals.orphan_responses += 1
+    }
+  }
+
+  totals.unanswered = open.values().sum()
+  expect report_on(messages_of(steps)).page(1, 2)?.totals == totals
 }
