@@ -7,7 +7,7 @@ pub type Outcome = opens | reuses(Size) | answers(Size) | orphan
 
 // Whether the message at `request` is a request that came before position `at`, and that nothing
 // before that position has answered.
-spec fn is_open(messages: [Message], outcomes: [Outcome], request: Int, at: Int) -> Bool {
+pub spec fn is_open(messages: [Message], outcomes: [Outcome], request: Int, at: Int) -> Bool {
   0 <= request < at <= messages.size
     and at <= outcomes.size
     and messages[request].direction is :request
@@ -17,14 +17,14 @@ spec fn is_open(messages: [Message], outcomes: [Outcome], request: Int, at: Int)
 }
 
 // Whether `request` is open when the message at `at` arrives, and has that message's ID.
-spec fn awaits(messages: [Message], outcomes: [Outcome], request: Int, at: Int) -> Bool {
+pub spec fn awaits(messages: [Message], outcomes: [Outcome], request: Int, at: Int) -> Bool {
   is_open(messages, outcomes, request, at)
     and at < messages.size
     and messages[request].transaction_id == messages[at].transaction_id
 }
 
 // Whether the message at `at` has the outcome that the rules give it.
-spec fn is_right(messages: [Message], outcomes: [Outcome], at: Int) -> Bool {
+pub spec fn is_right(messages: [Message], outcomes: [Outcome], at: Int) -> Bool {
   0 <= at < messages.size
     and at < outcomes.size
     and (outcomes[at] is :opens | :reuses(_)) == (messages[at].direction is :request)

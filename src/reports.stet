@@ -1,7 +1,9 @@
 // A trace's match report, as the team sees it.
 import json { Json }
-import ./matching
+import ./matching { Outcome }
 import ./traces { Message }
+
+part report_rules, proofs/reports
 
 // Where a message is in the uploaded file, and when it was captured.
 pub data Place { line: Size, timestamp: Moment }
@@ -35,11 +37,21 @@ pub data Report {
 }
 
 pub fn report_on(messages: [Message]) -> Report {
+  // A report names each message by its line.
+  require every i in 1..messages.size { messages[i - 1].line < messages[i].line }
+
+  claim result.matches_each_once()
+  claim result.pairs_real_messages(messages)
+  claim result.answers_oldest_request(messages)
+
   outcomes = matching.match_messages(messages)
+  prove is_matched(messages, outcomes)
   var report = Report {}
   var is_answered = List.filled(messages.size, false)
   var shares_id = List.filled(messages.size, false)
   for at, message in messages {
+    invariant lists_pairs(report.pairs, messages, outcomes, at)
+
     match outcomes[at] {
       :opens => {}
       :reuses(oldest) => {
@@ -64,6 +76,7 @@ pub fn report_on(messages: [Message]) -> Report {
     })
   }
 
+  proof pairs_keep_rules(report, messages, outcomes)
   report
 }
 

@@ -68,3 +68,24 @@ test "a damaged file is read or refused, and never panics" (place: u8, damage: L
   cut = Int(place) % file.size
   _ = refusal(concat([file.bytes[..cut], damage, file.bytes[cut..]]))
 }
+
+// What a row may have besides its message.
+data Row { blank_lines_before: Bool, note_has_two_lines: Bool, ends_in_crlf: Bool }
+
+test "each message has its own line, however the rows are laid out" (rows: List<Row>) {
+  var file = "timestamp,direction,transaction_id,note\n", lines = List<Int>()
+  for row in rows {
+    ending = if row.ends_in_crlf { "\r\n" } else { "\n" }
+    if row.blank_lines_before { file.add(ending.repeat(2)) }
+    lines.push(file.count("\n") + 1)
+    note = if row.note_has_two_lines { "\"a{ending}b\"" } else { "" }
+    file.add("1970-01-01T00:00:01Z,request,7,{note}{ending}")
+  }
+
+  expect parse(file).map(message => message.line) == lines
+}
+
+test "two messages can't share a line" {
+  expect refusal("{header}{good_line.trim()}\r{good_line}")
+    == "line 2: a CR isn't followed by an LF"
+}
