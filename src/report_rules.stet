@@ -71,3 +71,92 @@ spec fn Report.has_pair(self, request: Message, response: Message) -> Bool {
     pair.request.line == request.line and pair.response.line == response.line
   }
 }
+
+// A response is an orphan exactly when no request with its ID is open.
+spec fn Report.flags_orphans(self, messages: [Message]) -> Bool {
+  every message in messages {
+    @flags(message, :orphan_response)
+      == (message.direction is :response
+        and not any request in messages { @awaits(request, message) })
+  }
+}
+
+// A request is flagged exactly when an earlier one with its ID is still unanswered.
+spec fn Report.flags_reused_ids(self, messages: [Message]) -> Bool {
+  every message in messages {
+    @flags(message, :reused_id)
+      == (message.direction is :request and any request in messages { @awaits(request, message) })
+  }
+}
+
+spec fn Report.flags(self, message: Message, kind: ProblemKind) -> Bool {
+  any problem in @problems {
+    problem.kind == kind and problem.message.line == message.line
+  }
+}
+
+// Each problem shows one of the trace's messages, once and in order. A reuse also shows the oldest
+// request that was open with its ID.
+spec fn Report.flags_real_messages(self, messages: [Message]) -> Bool {
+  is_ascending(@problems.map(it => it.message.line)) and every problem in @problems {
+    any message in messages {
+      problem.shows(message)
+        and if problem.open_request is some(place) {
+          problem.kind is :reused_id and any request in messages {
+            place.is_of(request) and @awaits_first(messages, request, message)
+          }
+        } else {
+          problem.kind is :orphan_response
+        }
+    }
+  }
+}
+
+spec fn Problem.shows(self, message: Message) -> Bool {
+  @message.is_of(message) and @transaction_id == message.transaction_id
+}
+
+// `unanswered` has just the requests that are in no pair, once each and in order.
+spec fn Report.lists_unanswered(self, messages: [Message]) -> Bool {
+  left = messages.filter(it => it.direction is :request and not @is_answered(it))
+  @unanswered.size == left.size and every i, request in left {
+    @unanswered[i].request.is_of(request)
+      and @unanswered[i].transaction_id == request.transaction_id
+  }
+}
+
+spec fn Report.is_answered(self, request: Message) -> Bool {
+  any pair in @pairs { pair.request.line == request.line }
+}
+
+// A pair is ambiguous exactly when its request was ever open together with another of its ID.
+spec fn Report.marks_ambiguous_pairs(self, messages: [Message]) -> Bool {
+  every pair in @pairs {
+    every request in messages {
+      if pair.request.line == request.line {
+        pair.ambiguous == any other in messages {
+          other.direction is :request and (@awaits(other, request) or @awaits(request, other))
+        }
+      }
+    }
+  }
+}
+
+// No message goes missing, and none is shown as two things that it can't both be. A response is
+// either paired or an orphan, and a request is either answered or listed as unanswered.
+spec fn Report.accounts_for(self, messages: [Message]) -> Bool {
+  every message in messages {
+    match message.direction {
+      :request => @is_answered(message)
+        != any left in @unanswered { left.request.line == message.line }
+      :response => @flags(message, :orphan_response)
+        != any pair in @pairs { pair.response.line == message.line }
+    }
+  }
+}
+
+spec fn is_ascending(lines: [Int]) -> Bool {
+  every later in 0..lines.size {
+    every earlier in 0..later { lines[earlier] < lines[later] }
+  }
+}

@@ -43,6 +43,12 @@ pub fn report_on(messages: [Message]) -> Report {
   claim result.matches_each_once()
   claim result.pairs_real_messages(messages)
   claim result.answers_oldest_request(messages)
+  claim result.flags_orphans(messages)
+  claim result.flags_reused_ids(messages)
+  claim result.flags_real_messages(messages)
+  claim result.lists_unanswered(messages)
+  claim result.marks_ambiguous_pairs(messages)
+  claim result.accounts_for(messages)
 
   outcomes = matching.match_messages(messages)
   prove is_matched(messages, outcomes)
@@ -51,6 +57,12 @@ pub fn report_on(messages: [Message]) -> Report {
   var shares_id = List.filled(messages.size, false)
   for at, message in messages {
     invariant lists_pairs(report.pairs, messages, outcomes, at)
+    invariant lists_problems(report.problems, messages, outcomes, at)
+    invariant is_answered.size == messages.size and every request in 0..messages.size {
+      is_answered[request] == report.is_answered(messages[request])
+    }
+
+    invariant marks_reuses(shares_id, outcomes, at)
 
     match outcomes[at] {
       :opens => {}
@@ -69,6 +81,8 @@ pub fn report_on(messages: [Message]) -> Report {
   }
 
   for at, message in messages {
+    invariant report.lists_unanswered(messages[..at])
+
     if message.direction is :response or is_answered[at] { continue }
     report.unanswered.push(Unanswered {
       transaction_id: message.transaction_id,
@@ -77,6 +91,9 @@ pub fn report_on(messages: [Message]) -> Report {
   }
 
   proof pairs_keep_rules(report, messages, outcomes)
+  proof problems_keep_rules(report, messages, outcomes)
+  proof marks_keep_rule(report, messages, outcomes)
+  proof nothing_goes_missing(report, messages, outcomes)
   report
 }
 

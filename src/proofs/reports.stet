@@ -14,6 +14,7 @@ spec fn is_pair_at(pair: Pair, messages: [Message], outcomes: [Outcome], at: Int
     and outcomes[at] is :answers(request)
     and request < at
     and pair.shows(messages[request], messages[at])
+    and pair.ambiguous == is_in_reuse(outcomes, request, at)
 }
 
 // Whether `pairs` has one pair for each answer before position `end`, in order.
@@ -27,24 +28,19 @@ spec fn lists_pairs(pairs: [Pair], messages: [Message], outcomes: [Outcome], end
         any pair in pairs { is_pair_at(pair, messages, outcomes, at) }
       }
     }
-    and every j in 0..pairs.size {
-      every i in 0..j { pairs[i].response.line < pairs[j].response.line }
-    }
+    and is_ascending(pairs.map(it => it.response.line))
 }
 
-proof fn same_requests_await(
-  report: Report,
-  messages: [Message],
-  outcomes: [Outcome],
-  request: Int,
-  at: Int,
-) {
+proof fn same_requests_await(report: Report, messages: [Message], outcomes: [Outcome]) {
   require is_matched(messages, outcomes),
     lists_pairs(report.pairs, messages, outcomes, messages.size)
-  require 0 <= request < messages.size, 0 <= at < messages.size
 
-  claim report.awaits(messages[request], messages[at])
-    == matching.awaits(messages, outcomes, request, at)
+  claim every request in 0..messages.size {
+    every at in 0..messages.size {
+      report.awaits(messages[request], messages[at])
+        == matching.awaits(messages, outcomes, request, at)
+    }
+  }
 }
 
 proof fn pairs_keep_rules(report: Report, messages: [Message], outcomes: [Outcome]) {
@@ -55,12 +51,98 @@ proof fn pairs_keep_rules(report: Report, messages: [Message], outcomes: [Outcom
   claim report.pairs_real_messages(messages)
   claim report.answers_oldest_request(messages)
 
-  prove every request in 0..messages.size {
-    every at in 0..messages.size {
-      report.awaits(messages[request], messages[at])
-        == matching.awaits(messages, outcomes, request, at)
+  same_requests_await(report, messages, outcomes)
+}
+
+spec fn is_problem_at(problem: Problem, messages: [Message], outcomes: [Outcome], at: Int) -> Bool {
+  0 <= at < min(messages.size, outcomes.size)
+    and problem.shows(messages[at])
+    and match outcomes[at] {
+      :reuses(oldest) => problem.kind is :reused_id
+        and oldest < at
+        and problem.open_request is some(place)
+        and place.is_of(messages[oldest])
+      :orphan => problem.kind is :orphan_response and problem.open_request is none
+      :opens | :answers(_) => false
     }
-  } by {
-    same_requests_await(report, messages, outcomes, request, at)
+}
+
+// Whether `problems` has one problem for each reuse and orphan before position `end`, in order.
+spec fn lists_problems(
+  problems: [Problem],
+  messages: [Message],
+  outcomes: [Outcome],
+  end: Int,
+) -> Bool {
+  end <= outcomes.size
+    and every problem in problems {
+      any at in 0..end { is_problem_at(problem, messages, outcomes, at) }
+    }
+    and every at in 0..end {
+      if outcomes[at] is :reuses(_) | :orphan {
+        any problem in problems { is_problem_at(problem, messages, outcomes, at) }
+      }
+    }
+    and is_ascending(problems.map(it => it.message.line))
+}
+
+proof fn problems_keep_rules(report: Report, messages: [Message], outcomes: [Outcome]) {
+  require is_matched(messages, outcomes),
+    lists_pairs(report.pairs, messages, outcomes, messages.size)
+  require lists_problems(report.problems, messages, outcomes, messages.size)
+
+  claim report.flags_orphans(messages)
+  claim report.flags_reused_ids(messages)
+  claim report.flags_real_messages(messages)
+
+  same_requests_await(report, messages, outcomes)
+}
+
+// Whether, before position `end`, the message at `request` reused an ID or had its own reused.
+spec fn is_in_reuse(outcomes: [Outcome], request: Int, end: Int) -> Bool {
+  any at in 0..min(end, outcomes.size) {
+    outcomes[at] is :reuses(oldest) and (at == request or oldest == request)
+  }
+}
+
+spec fn marks_reuses(marks: [Bool], outcomes: [Outcome], end: Int) -> Bool {
+  marks.size == outcomes.size and every at, mark in marks { mark == is_in_reuse(outcomes, at, end) }
+}
+
+proof fn marks_keep_rule(report: Report, messages: [Message], outcomes: [Outcome]) {
+  require is_matched(messages, outcomes),
+    lists_pairs(report.pairs, messages, outcomes, messages.size)
+
+  claim report.marks_ambiguous_pairs(messages)
+
+  same_requests_await(report, messages, outcomes)
+}
+
+proof fn nothing_goes_missing(report: Report, messages: [Message], outcomes: [Outcome]) {
+  require is_matched(messages, outcomes),
+    lists_pairs(report.pairs, messages, outcomes, messages.size)
+  require lists_problems(report.problems, messages, outcomes, messages.size)
+  require report.lists_unanswered(messages)
+
+  claim report.accounts_for(messages)
+
+  prove every at, message in messages {
+    report.flags(message, :orphan_response) == (outcomes[at] is :orphan)
+  }
+
+  prove every at, message in messages {
+    (outcomes[at] is :answers(_)) == any pair in report.pairs { pair.response.line == message.line }
+  }
+
+  prove every message in messages {
+    if message.direction is :request and not report.is_answered(message) {
+      any left in report.unanswered { left.request.line == message.line }
+    }
+  }
+
+  prove every message in messages {
+    every left in report.unanswered {
+      if left.request.line == message.line { not report.is_answered(message) }
+    }
   }
 }
