@@ -3,6 +3,7 @@
 import error
 import server/http
 import server/private_rows { Private, Reader }
+import server/saved_state { Tx }
 import ./state { Investigation, State, Trace }
 import ./traces { Message }
 
@@ -16,6 +17,15 @@ pub fn viewer_for(state: State, caller: http.SignedIn<Text>, id: Str) -> Viewer 
 
   investigation = error.found(state.investigation_for(caller.id, id))
   Viewer { investigation, member: caller.id, reader: private_rows.read_as(id) }
+}
+
+// The same inside a change, for the member that the rules in state.stet will judge it by.
+pub fn writer_for(state: State, tx: Tx, id: Str) -> Viewer {
+  claim succeeds == state.is_on_team(tx.user_id, id)
+  claim if succeeds { result.reader.owner == id }
+
+  investigation = error.found(state.investigation_for(tx.user_id, id))
+  Viewer { investigation, member: tx.user_id, reader: private_rows.read_as(id) }
 }
 
 // Returns none for another investigation's row.

@@ -59,7 +59,7 @@ fn show(caller: SignedIn<Text>, request: Request, id: Str) -> Details {
 
 fn delete(caller: SignedIn<Text>, request: Request, id: Str) -> Response {
   database.write(request, caller, (state, tx) => {
-    access.viewer_for(state, caller, id).require_lead()
+    access.writer_for(state, tx, id).require_lead()
     state.remove_investigation(tx, id)
     http.empty(204)
   })
@@ -68,7 +68,7 @@ fn delete(caller: SignedIn<Text>, request: Request, id: Str) -> Response {
 // `member` is the name that they log in with.
 fn add_teammate(caller: SignedIn<Text>, request: Request, id: Str, member: Str) -> Response {
   database.write(request, caller, (state, tx) => {
-    access.viewer_for(state, caller, id).require_lead()
+    access.writer_for(state, tx, id).require_lead()
     state.add_teammate(id, error.found(tx.members.by_name(member)).id)
     http.empty(204)
   })
@@ -76,7 +76,7 @@ fn add_teammate(caller: SignedIn<Text>, request: Request, id: Str, member: Str) 
 
 fn remove_teammate(caller: SignedIn<Text>, request: Request, id: Str, member: Str) -> Response {
   database.write(request, caller, (state, tx) => {
-    viewer = access.viewer_for(state, caller, id)
+    viewer = access.writer_for(state, tx, id)
     leaver = error.found(tx.members.by_name(member)).id
     if not viewer.investigation.includes(leaver) { fail error.not_found() }
 

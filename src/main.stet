@@ -22,7 +22,11 @@ import ./uploads
 // A stored trace can only be read for someone on its investigation's team. That takes this claim
 // and those in access.stet. `remove_trace` looks only at a trace's version, and returns nothing.
 // This trusts sign-in, and doesn't follow what has been read, as into the cache.
-claim never uses private_rows.read_as except [access.viewer_for, State.remove_trace]
+claim never uses private_rows.read_as except [
+  access.viewer_for,
+  access.writer_for,
+  State.remove_trace,
+]
 
 // Traces count against their investigation's lead. All of a lead's are deleted in one change when
 // they close their account, so their number is kept to what a change handles well.

@@ -19,6 +19,10 @@ data InvestigationIndexes { lead: store.Index<Text>, team: store.Index<Text> }
 
 InvestigationIndexes is store.Indexes<Text, Investigation> {
   fn add_keys(edit self, _id: Text, investigation: Investigation) {
+    claim every member: Text {
+      @lead.has(member) == ((old @lead).has(member) or member == investigation.lead)
+    }
+
     @lead.add(investigation.lead)
     @team.add(investigation.lead)
     for member in investigation.teammates { @team.add(member) }
@@ -94,7 +98,26 @@ pub fn State.remove_teammate(edit self, id: Str, member: Str) {
 }
 
 pub fn State.remove_investigation(edit self, tx: Tx, id: Str) {
-  for (_, name) in @traces.all().under(id).keys() { @remove_trace(tx, id, name) }
+  claim @traces.count_in(:under(id)) == 0
+
+  keys = @traces.keys_in(:under(id))
+  prove every key: (Text, Text) {
+    if key.0 == id and @traces.row(key) is not none { keys.has(key) }
+  }
+
+  for done, (_, name) in keys {
+    invariant every i in 0..done { @traces.row(keys[i]) is none }
+    invariant every key: (Text, Text) {
+      if key.0 == id and @traces.row(key) is not none { keys.has(key) }
+    }
+
+    @remove_trace(tx, id, name)
+  }
+
+  prove every key: (Text, Text) {
+    if key.0 == id { @traces.row(key) is none }
+  }
+
   @investigations.remove(id)
 }
 
@@ -140,6 +163,12 @@ pub fn State.remove_member(edit self, edit tx: Tx, _member_id: Str) {
   // A new table won't compile until it's listed here.
   State { investigations: _, traces: _, batches: _, discarded: _ } = self
   for id in @investigations.all_with_key(it => it.lead, tx.user_id).keys() {
+    invariant every gone: Text {
+      if (old self).investigations.row(gone) is not none and @investigations.row(gone) is none {
+        @traces.count_in(:under(gone)) == 0
+      }
+    }
+
     @remove_investigation(tx, id)
   }
 
@@ -161,19 +190,23 @@ pub State is saved_state.Stored {
       may_change(tx.user_id, was, now)
     })
 
-    tx.guard_rule("only its lead changes an investigation, except to leave it", by_lead)
+    kept_by_lead =
+      tx.keeps_rule("only its lead changes an investigation, except to leave it", by_lead)
+    proved require kept_by_lead
 
     by_team = traces.all_changes(before.traces, ((id, _), _, now) => {
       before.investigation_for(tx.user_id, id) is not none and (now is none or now?.owner == id)
     })
 
-    tx.guard_rule("only its team changes an investigation's traces", by_team)
+    kept_by_team = tx.keeps_rule("only its team changes an investigation's traces", by_team)
+    proved require kept_by_team
 
     none_left = investigations.all_changes(before.investigations, (id, _, now) => {
       now is not none or traces.count_under(id) == 0
     })
 
-    tx.guard_rule("an investigation's traces are deleted with it", none_left)
+    kept_none_left = tx.keeps_rule("an investigation's traces are deleted with it", none_left)
+    proved require kept_none_left
 
     tx.guard_rule(
       "a member leads at most 1,000 investigations",

@@ -52,7 +52,7 @@ fn upload(
     database,
     (state, tx, files) => {
       // The caller may have been taken off the team since the check above.
-      viewer = access.viewer_for(state, caller, id)
+      viewer = access.writer_for(state, tx, id)
       status: u16 = if state.traces.has((id, name)) { 200 } else { 201 }
       state.put_trace(edit tx, id, name, files[0], messages)
       http.json_of(status, entry_for(name, viewer.trace(state, name)))
@@ -95,7 +95,7 @@ fn download(
 
 fn delete(caller: SignedIn<Text>, request: Request, id: Str, name: TraceName) -> Response {
   database.write(request, caller, (state, tx) => {
-    _ = access.viewer_for(state, caller, id).trace(state, name)  // This fails unless there is one.
+    _ = access.writer_for(state, tx, id).trace(state, name)  // This fails unless there is one.
     state.remove_trace(tx, id, name)
     http.empty(204)
   })
