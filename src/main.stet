@@ -20,12 +20,14 @@ import ./state { database, State }
 import ./uploads
 
 // A stored trace can only be read for someone on its investigation's team. That takes this claim
-// and those in access.stet. `remove_trace` looks only at a trace's version, and returns nothing.
-// This trusts sign-in, and doesn't follow what has been read, as into the cache.
+// and those in access.stet. `remove_trace` and `rules` look only at a trace's version and size,
+// and return nothing. This trusts sign-in, and doesn't follow what has been read, as into the
+// cache.
 claim never uses private_rows.read_as except [
   access.viewer_for,
   access.writer_for,
   State.remove_trace,
+  State.rules,
 ]
 
 // Traces count against their investigation's lead. All of a lead's are deleted in one change when

@@ -34,6 +34,15 @@ pub type TraceName = Text where 1 <= it.char_count() <= 200
 // `file` is the upload, exactly as it was sent. Each upload has a new `version`.
 pub data Trace { file: attachments.File, version: Text, message_count: Size, uploaded_at: Moment }
 
+data TraceIndexes { version: store.Index<Text> }
+
+TraceIndexes is store.Indexes<(Text, Text), Private<Trace>> {
+  fn add_keys(edit self, _key: (Text, Text), stored: Private<Trace>) {
+    version = copy stored.read_for_index(@version).version
+    @version.add(version)
+  }
+}
+
 // Some of the messages that were read from a trace's file. A batch stays under the 1 MB that the
 // store advises for a row.
 pub data Batch { messages: List<Message> }
@@ -54,7 +63,8 @@ DiscardIndexes is store.Indexes<Text, Moment> {
 pub type State {
   investigations: store.Table<Text, Investigation, store.InMemory, InvestigationIndexes> =
     store.Table(),
-  pub readonly traces: store.Table<(Text, Text), Private<Trace>> = store.Table(),
+  pub readonly traces: store.Table<(Text, Text), Private<Trace>, store.InMemory, TraceIndexes> =
+    store.Table(),
   pub readonly batches: store.Table<(Text, Int), Private<Batch>, store.OnDisk> = store.Table(),
   discarded: store.Table<Text, Moment, store.InMemory, DiscardIndexes> = store.Table(),
 }
@@ -147,6 +157,9 @@ pub fn State.remove_trace(edit self, tx: Tx, id: Str, name: Str) {
   @traces.remove((id, name))
 }
 
+// Whether a stored trace has this version.
+fn State.is_live(self, version: Str) -> Bool { @traces.count_by(it => it.version, version) > 0 }
+
 // Runs for as long as the server does.
 pub fn sweep_discarded() {
   jobs.when_due(database, state => state.discarded.times(it => it.due), State.sweep)
@@ -183,8 +196,8 @@ pub State is saved_state.Stored {
 
   // This runs after every change, whichever route made it. If a rule is broken, nothing is saved.
   fn rules(before: State, after: State, edit tx: Tx) {
-    // A new table won't compile until it's listed here. `batches` and `discarded` follow `traces`.
-    State { investigations, traces, batches: _, discarded: _ } = after
+    // A new table won't compile until it's listed here.
+    State { investigations, traces, batches, discarded } = after
 
     by_lead = investigations.all_changes(before.investigations, (_, was, now) => {
       may_change(tx.user_id, was, now)
@@ -207,6 +220,59 @@ pub State is saved_state.Stored {
 
     kept_none_left = tx.keeps_rule("an investigation's traces are deleted with it", none_left)
     proved require kept_none_left
+
+    // The cache goes by version, so a trace that changed and kept its version would be stale there.
+    new_version = traces.all_changes(before.traces, (_, _, now) => {
+      stored = now else return true
+      trace = stored.read(private_rows.read_as(stored.owner)) else return false
+      not before.is_live(trace.version)
+        and traces.count_by(it => it.version, trace.version) == 1
+        and not discarded.has(trace.version)
+    })
+
+    tx.guard_rule("a trace that changes gets a version of its own", new_version)
+
+    is_whole = traces.all_changes(before.traces, (_, _, now) => {
+      stored = now else return true
+      trace = stored.read(private_rows.read_as(stored.owner)) else return false
+      batches.count_under(trace.version) == trace.message_count.ceil_div(batch_size)
+    })
+
+    tx.guard_rule("a trace is saved with all of its batches", is_whole)
+
+    untouched = batches.all_changes(before.batches, ((version, _), _, now) => {
+      if now is none {
+        not after.is_live(version)
+      } else {
+        after.is_live(version) and not before.is_live(version)
+      }
+    })
+
+    tx.guard_rule(
+      "a batch arrives with its trace, and is left alone while that's stored",
+      untouched,
+    )
+
+    only_dead = discarded.all_changes(before.discarded, (version, _, now) => {
+      now is none or not after.is_live(version)
+    })
+
+    tx.guard_rule("a stored trace's version is never discarded", only_dead)
+
+    is_queued = traces.all_changes(before.traces, (_, was, _) => {
+      stored = was else return true
+      trace = stored.read(private_rows.read_as(stored.owner)) else return false
+      discarded.has(trace.version)
+    })
+
+    is_swept = discarded.all_changes(before.discarded, (version, _, now) => {
+      now is not none or batches.count_under(version) == 0
+    })
+
+    tx.guard_rule(
+      "a removed trace's version is discarded until its batches are gone",
+      is_queued and is_swept,
+    )
 
     tx.guard_rule(
       "a member leads at most 1,000 investigations",

@@ -2,12 +2,13 @@
 // would notice if a rule were weakened or removed.
 import ./samples
 
-// Ann leads the investigation "a", and Bo and Di are on its team. It has the trace "t".
+// Ann leads the investigation "a", and Bo and Di are on its team. It has the trace "t", which
+// has replaced one whose batch is still to be swept.
 fn sample(edit tx: Tx) -> State {
   var state = State {}
   add_investigation(edit state, "a", "ann")
   for member in ["bo", "di"] { state.add_teammate("a", member) }
-  add_trace(edit state, edit tx, "a", "t")
+  for _ in 0..2 { add_trace(edit state, edit tx, "a", "t") }
   state
 }
 
@@ -25,13 +26,26 @@ fn sweep_all(edit state: State, edit tx: Tx) {
 
 // Returns whether the rules let `user_id` make this edit to the sample.
 fn is_allowed(user_id: Str, make_edit: fn(edit State, edit Tx)) -> Bool {
+  rule_broken_by(user_id, make_edit) is none
+}
+
+// Returns the name of the first rule that this edit to the sample breaks.
+fn rule_broken_by(user_id: Str, make_edit: fn(edit State, edit Tx)) -> Text? {
   var tx = saved_state.fake_tx(user_id, Moment.epoch())
   before = sample(edit tx)
   var after = copy before
   make_edit(edit after, edit tx)
   saved_state.run_rules(before, after, edit tx)
-  tx.broken_rule is none
+  tx.broken_rule.map(broken => "{broken.text()}")
 }
+
+fn State.trace(self, name: Str) -> Trace {
+  @traces.get(("a", name))?.read(private_rows.read_as("a")) else panic("there's such a trace")
+}
+
+fn State.first_batch(self, name: Str) -> (Text, Int) { (@trace(name).version, 0) }
+
+fn empty_batch() -> Private<Batch> { Private("a", Batch { messages: [] }) }
 
 test "only its lead changes an investigation, except to leave it" {
   expect is_allowed("ann", (state, tx) => state.remove_investigation(tx, "a"))
@@ -66,6 +80,70 @@ test "only its team changes an investigation's traces" {
 
 test "an investigation's traces are deleted with it" {
   expect not is_allowed("ann", (state, _) => state.investigations.remove("a"))
+}
+
+test "a trace that changes gets a version of its own" {
+  rule = "a trace that changes gets a version of its own"
+  expect is_allowed("ann", (state, tx) => add_trace(edit state, edit tx, "a", "t"))
+
+  // The trace gets another file, or a second trace shares its batches.
+  expect rule == rule_broken_by("ann", (state, _) => {
+    trace = Trace { ..state.trace("t"), file: attachments.fake_file("other") }
+    state.traces.put(("a", each("t", "u")), Private("a", trace))
+  })
+
+  expect rule == rule_broken_by("ann", (state, tx) => {
+    add_trace(edit state, edit tx, "a", "u")
+    state.traces.put(("a", "v"), Private("a", state.trace("u")))
+  })
+
+  expect rule == rule_broken_by("ann", (state, tx) => {
+    add_trace(edit state, edit tx, "a", "u")
+    state.discarded.put(state.trace("u").version, tx.now)
+  })
+}
+
+test "a trace is saved with all of its batches" {
+  expect is_allowed("ann", (state, tx) => {
+    messages = samples.scripted(">a ".repeat(each(0, batch_size, batch_size + 1)))
+    state.put_trace(edit tx, "a", "u", attachments.fake_file(), messages)
+  })
+
+  expect "a trace is saved with all of its batches" == rule_broken_by("ann", (state, tx) => {
+    add_trace(edit state, edit tx, "a", "u")
+    (version, _) = state.first_batch("u")
+    if each(true, false) {
+      state.batches.remove((version, 0))
+    } else {
+      state.batches.put((version, 1), empty_batch())
+    }
+  })
+}
+
+test "a stored trace's batches aren't dropped, altered or added to" {
+  (rule, member) =
+    ("a batch arrives with its trace, and is left alone while that's stored", each("ann", ""))
+  expect rule == rule_broken_by(member, (state, _) => state.batches.remove(state.first_batch("t")))
+  expect rule
+    == rule_broken_by(member, (state, tx) => state.sweep(edit tx, state.trace("t").version))
+  expect rule == rule_broken_by(member, (state, _) => {
+    state.batches.put((state.trace("t").version, each(0, 1)), empty_batch())
+  })
+
+  expect rule
+    == rule_broken_by(member, (state, _) => state.batches.put(("stray", 0), empty_batch()))
+}
+
+test "a stored trace's version is never discarded" {
+  expect "a stored trace's version is never discarded"
+    == rule_broken_by("ann", (state, tx) => state.discarded.put(state.trace("t").version, tx.now))
+}
+
+test "a removed trace's batches aren't forgotten" {
+  rule = "a removed trace's version is discarded until its batches are gone"
+  expect rule == rule_broken_by("ann", (state, _) => state.traces.remove(("a", "t")))
+  expect rule == rule_broken_by("", (state, _) => state.discarded.clear())
+  expect is_allowed("", (state, tx) => sweep_all(edit state, edit tx))
 }
 
 test "a lead has at most 100 teammates in an investigation" {
