@@ -6,6 +6,8 @@ import server/saved_state { Tx }
 import server/store
 import ./traces { Message }
 
+part proofs/state
+
 pub type Title = Text where 1 <= it.char_count() <= 200
 
 // `lead` is the id of the member who started it, and `teammates` has the ids of the others.
@@ -109,6 +111,8 @@ pub fn State.remove_teammate(edit self, id: Str, member: Str) {
 
 pub fn State.remove_investigation(edit self, tx: Tx, id: Str) {
   claim @traces.count_in(:under(id)) == 0
+  claim if (old self).is_valid() { @is_valid() }
+  claim @only_removes_traces(old self)
 
   keys = @traces.keys_in(:under(id))
   prove every key: (Text, Text) {
@@ -140,25 +144,77 @@ pub fn State.put_trace(
   file: attachments.File,
   messages: [Message],
 ) {
-  @remove_trace(tx, id, name)
+  claim if (old self).is_valid() { @is_valid() }
+  claim @trace_at((id, name)) is some(saved)
+    and saved.message_count == messages.size
+    and @batches.count_in(:under(saved.version)) == messages.size.ceil_div(batch_size)
+    and @discarded.row(saved.version) is none
+    and @only_adds_batches_of(saved.version, old self)
+
+  // A proof doesn't know that ids never repeat.
   version = tx.new_id()
+  if @is_live(version) or @discarded.has(version) or @batches.count_under(version) > 0 {
+    panic("a new id isn't in use")
+  }
+
+  @remove_trace(tx, id, name)
+  prove @discarded.row(version) is none
+  prove every key: (Text, Text) { @version_at(key) != version }
+  spec cleared = self
   for position, batch in messages.chunks(batch_size).list() {
+    invariant @batches.count_in(:under(version)) == position
+    invariant @only_adds_batches_of(version, old self)
+
     @batches.insert((version, position), Private(id, Batch { messages: batch }))
   }
 
   trace = Trace { file, version, message_count: messages.size, uploaded_at: tx.now }
   @traces.insert((id, name), Private(id, trace))
+  prove every key: (Text, Text) {
+    key == (id, name) or @version_at(key) == cleared.version_at(key)
+  }
 }
 
 pub fn State.remove_trace(edit self, tx: Tx, id: Str, name: Str) {
+  claim if (old self).is_valid() { @is_valid() }
+  claim @only_removes_traces(old self)
+  claim @traces.row((id, name)) is none
+
   stored = @traces.get((id, name)) else return
   trace = stored.read(private_rows.read_as(id)) else panic("a trace is owned by its investigation")
   @discarded.insert(trace.version, tx.now)
   @traces.remove((id, name))
 }
 
-// Whether a stored trace has this version.
-fn State.is_live(self, version: Str) -> Bool { @traces.count_by(it => it.version, version) > 0 }
+fn State.is_live(self, version: Str) -> Bool { @count_traces_with(version) > 0 }
+
+fn State.count_traces_with(self, version: Str) -> Int {
+  claim (result > 0) == any key: (Text, Text) { @version_at(key) == version }
+  claim if @is_valid() { result <= 1 }
+
+  spec keys = @traces.rows_with(it => it.version, version).keys()
+  prove if keys.size > 0 { @version_at(keys[0]) == version }
+  prove if keys.size > 1 { @version_at(keys[1]) == version and keys[0] != keys[1] }
+  @traces.count_by(it => it.version, version)
+}
+
+spec fn State.trace_at(self, key: (Text, Text)) -> Trace? {
+  stored = try @traces.row(key)
+  try stored.read(private_rows.read_as(stored.owner))
+}
+
+spec fn State.version_at(self, key: (Text, Text)) -> Text? { @trace_at(key)?.version }
+
+// No two traces share a version, and none has one that's discarded.
+spec fn State.is_valid(self) -> Bool {
+  every key: (Text, Text) {
+    if @version_at(key) is some(version) {
+      @discarded.row(version) is none and every other: (Text, Text) {
+        if @version_at(other) == version { other == key }
+      }
+    }
+  }
+}
 
 // Runs for as long as the server does.
 pub fn sweep_discarded() {
@@ -166,6 +222,8 @@ pub fn sweep_discarded() {
 }
 
 fn State.sweep(edit self, edit _tx: Tx, version: Str) {
+  require @discarded.has(version)
+
   _ = @batches.remove_range(:under(version))
   @discarded.remove(version)
 }
@@ -176,6 +234,8 @@ pub fn State.remove_member(edit self, edit tx: Tx, _member_id: Str) {
   // A new table won't compile until it's listed here.
   State { investigations: _, traces: _, batches: _, discarded: _ } = self
   for id in @investigations.all_with_key(it => it.lead, tx.user_id).keys() {
+    invariant if (old self).is_valid() { @is_valid() }
+    invariant @only_removes_traces(old self)
     invariant every gone: Text {
       if (old self).investigations.row(gone) is not none and @investigations.row(gone) is none {
         @traces.count_in(:under(gone)) == 0
@@ -226,7 +286,7 @@ pub State is saved_state.Stored {
       stored = now else return true
       trace = stored.read(private_rows.read_as(stored.owner)) else return false
       not before.is_live(trace.version)
-        and traces.count_by(it => it.version, trace.version) == 1
+        and after.count_traces_with(trace.version) == 1
         and not discarded.has(trace.version)
     })
 
@@ -238,7 +298,8 @@ pub State is saved_state.Stored {
       batches.count_under(trace.version) == trace.message_count.ceil_div(batch_size)
     })
 
-    tx.guard_rule("a trace is saved with all of its batches", is_whole)
+    kept_is_whole = tx.keeps_rule("a trace is saved with all of its batches", is_whole)
+    proved require kept_is_whole
 
     untouched = batches.all_changes(before.batches, ((version, _), _, now) => {
       if now is none {
@@ -273,6 +334,15 @@ pub State is saved_state.Stored {
       "a removed trace's version is discarded until its batches are gone",
       is_queued and is_swept,
     )
+
+    // These rules are proved too, from a fact about rows that the change may not have read.
+    if not tx.skips_proof {
+      proved require if before.is_valid() { after.is_valid() }
+      proved require if before.is_valid() { new_version }
+      proved require if before.is_valid() { untouched }
+      proved require if before.is_valid() { only_dead }
+      proved require if before.is_valid() { is_queued and is_swept }
+    }
 
     tx.guard_rule(
       "a member leads at most 1,000 investigations",

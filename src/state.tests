@@ -124,8 +124,10 @@ test "a stored trace's batches aren't dropped, altered or added to" {
   (rule, member) =
     ("a batch arrives with its trace, and is left alone while that's stored", each("ann", ""))
   expect rule == rule_broken_by(member, (state, _) => state.batches.remove(state.first_batch("t")))
-  expect rule
-    == rule_broken_by(member, (state, tx) => state.sweep(edit tx, state.trace("t").version))
+  expect rule == rule_broken_by(
+    member,
+    (state, _) => _ = state.batches.remove_range(:under(state.trace("t").version)),
+  )
   expect rule == rule_broken_by(member, (state, _) => {
     state.batches.put((state.trace("t").version, each(0, 1)), empty_batch())
   })
