@@ -4,7 +4,7 @@ import error
 import server/http
 import server/private_rows { Private, Reader }
 import server/saved_state { Tx }
-import ./state { Investigation, State, Trace }
+import ./state { batch_size, Investigation, State, Trace }
 import ./traces { Message }
 
 // A caller who is on an investigation's team. It can't be saved, so each request makes its own.
@@ -30,7 +30,7 @@ pub fn writer_for(state: State, tx: Tx, id: Str) -> Viewer {
 
 // Returns none for another investigation's row.
 pub fn Viewer.read<T: Copy + Owned>(self, stored: Private<T>) -> T? {
-  claim if result is not none { stored.owner == @reader.owner }
+  claim (result is not none) == (stored.owner == @reader.owner)
 
   stored.read(@reader)
 }
@@ -40,15 +40,28 @@ pub fn Viewer.trace(self, state: State, name: Str) -> Trace {
 }
 
 pub fn Viewer.messages(self, state: State, name: Str) -> List<Message> {
+  // They are the messages that `put_trace` was given, in the same order.
+  claim every uploaded: List<Message> {
+    if state.holds_messages(@reader.owner, name, uploaded) { succeeds and result == uploaded }
+  }
+
   trace = @trace(state, name)
   var messages = List<Message>()
-  for row in state.batches.all().under(trace.version) {
-    batch = @read(row.value()) else panic("a trace and its batches have the same owner")
+  for position in 0..trace.batch_count() {
+    invariant every uploaded: List<Message> {
+      if state.holds_messages(@reader.owner, name, uploaded) {
+        messages == uploaded[..min(position * batch_size, uploaded.size)]
+      }
+    }
+
+    stored =
+      state.batches.get((trace.version, position)) else panic("a trace has all of its batches")
+    batch = @read(stored) else panic("a trace and its batches have the same owner")
     messages.extend(batch.messages)
   }
 
   // A report on part of a trace would show orphans that aren't there.
-  if messages.size != trace.message_count { panic("a trace has all of its batches") }
+  if messages.size != trace.message_count { panic("a trace has all of its messages") }
   messages
 }
 

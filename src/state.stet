@@ -49,7 +49,9 @@ TraceIndexes is store.Indexes<(Text, Text), Private<Trace>> {
 // store advises for a row.
 pub data Batch { messages: List<Message> }
 
-const batch_size = 5_000
+pub const batch_size = 5_000
+
+pub fn Trace.batch_count(self) -> Int { @message_count.ceil_div(batch_size) }
 
 data DiscardIndexes { due: store.Due }
 
@@ -144,9 +146,12 @@ pub fn State.put_trace(
   file: attachments.File,
   messages: [Message],
 ) {
+  claim @holds_messages(id, name, messages)
+  claim @trace_at((id, name)) is some(saved) and identical(saved.file, file)
+
+  // The rules on batches rest on these.
   claim if (old self).is_valid() { @is_valid() }
   claim @trace_at((id, name)) is some(saved)
-    and saved.message_count == messages.size
     and @batches.count_in(:under(saved.version)) == messages.size.ceil_div(batch_size)
     and @discarded.row(saved.version) is none
     and @only_adds_batches_of(saved.version, old self)
@@ -161,17 +166,33 @@ pub fn State.put_trace(
   prove @discarded.row(version) is none
   prove every key: (Text, Text) { @version_at(key) != version }
   spec cleared = self
-  for position, batch in messages.chunks(batch_size).list() {
-    invariant @batches.count_in(:under(version)) == position
-    invariant @only_adds_batches_of(version, old self)
-
-    @batches.insert((version, position), Private(id, Batch { messages: batch }))
-  }
-
+  @put_batches(id, version, messages)
   trace = Trace { file, version, message_count: messages.size, uploaded_at: tx.now }
   @traces.insert((id, name), Private(id, trace))
   prove every key: (Text, Text) {
     key == (id, name) or @version_at(key) == cleared.version_at(key)
+  }
+}
+
+fn State.put_batches(edit self, id: Str, version: Str, messages: [Message]) {
+  proved require @batches.count_in(:under(version)) == 0
+
+  claim @batches.count_in(:under(version)) == messages.size.ceil_div(batch_size)
+  claim every position in 0..messages.size.ceil_div(batch_size) {
+    @holds_batch(id, version, position, messages)
+  }
+
+  claim every key: (Text, Int) {
+    key.0 == version or identical(@batches.row(key), (old self).batches.row(key))
+  }
+
+  for position, batch in messages.chunks(batch_size).list() {
+    invariant @batches.count_in(:under(version)) == position
+    invariant every earlier in 0..position { @holds_batch(id, version, earlier, messages) }
+
+    prove batch
+      == messages[position * batch_size..min(position * batch_size + batch_size, messages.size)]
+    @batches.insert((version, position), Private(id, Batch { messages: batch }))
   }
 }
 
@@ -198,12 +219,30 @@ fn State.count_traces_with(self, version: Str) -> Int {
   @traces.count_by(it => it.version, version)
 }
 
-spec fn State.trace_at(self, key: (Text, Text)) -> Trace? {
+pub spec fn State.trace_at(self, key: (Text, Text)) -> Trace? {
   stored = try @traces.row(key)
   try stored.read(private_rows.read_as(stored.owner))
 }
 
 spec fn State.version_at(self, key: (Text, Text)) -> Text? { @trace_at(key)?.version }
+
+// Whether the investigation has a trace with this name, whose batches hold just these messages.
+pub spec fn State.holds_messages(self, id: Str, name: Str, messages: [Message]) -> Bool {
+  @traces.row((id, name))?.owner == id
+    and @trace_at((id, name)) is some(trace)
+    and trace.message_count == messages.size
+    and every position in 0..messages.size.ceil_div(batch_size) {
+      @holds_batch(id, trace.version, position, messages)
+    }
+}
+
+spec fn State.holds_batch(self, id: Str, version: Str, position: Int, messages: [Message]) -> Bool {
+  start = position * batch_size
+  0 <= start < messages.size
+    and @batches.row((version, position)) is some(stored)
+    and stored.read(private_rows.read_as(id)) is some(batch)
+    and batch.messages == messages[start..min(start + batch_size, messages.size)]
+}
 
 // No two traces share a version, and none has one that's discarded.
 spec fn State.is_valid(self) -> Bool {
@@ -295,7 +334,7 @@ pub State is saved_state.Stored {
     is_whole = traces.all_changes(before.traces, (_, _, now) => {
       stored = now else return true
       trace = stored.read(private_rows.read_as(stored.owner)) else return false
-      batches.count_under(trace.version) == trace.message_count.ceil_div(batch_size)
+      batches.count_under(trace.version) == trace.batch_count()
     })
 
     kept_is_whole = tx.keeps_rule("a trace is saved with all of its batches", is_whole)
