@@ -79,6 +79,8 @@ fn cached_view<T: Json + Copy + Owned>(
   view: Str,
   make_view: pure fn(Report) -> T fails error.Error,
 ) -> T {
+  claim before cached.any_answer(_, _, _, _) { access.viewer_for(_, caller, id) returned _ }
+
   // The key and the messages come from one snapshot. Otherwise an upload between the two reads
   // would put the new trace's report under the old one's key.
   snapshot = database.state()

@@ -16,6 +16,7 @@ import ./access
 import ./accounts
 import ./findings
 import ./investigations
+import ./privacy
 import ./state { database, State }
 import ./uploads
 

@@ -342,6 +342,28 @@ test "nobody outside the team can tell that it has a trace" with scenarios {
   })
 }
 
+// Bo's trace has the same name as Ann's, and her figures are in the cache before he asks for his.
+test "another team's trace makes no difference to a report" with scenarios {
+  two_worlds.run(with_server, worlds => {
+    (ann, bo) = (sign_up("ann"), sign_up("bo"))
+    path = investigate(ann)
+    (anns, bos) = ("{path}/traces/t", "{investigate(bo)}/traces/t")
+    expect bo.put(bos, one_pair("7", 1), :text).status() == 201
+    _ = worlds.secretly_either(
+      owner: ann,
+      outsiders: [bo, anonymous()],
+      () => ann.put(anns, one_pair("7", 2), :text),
+      () => ann.put(anns, one_pair("8", 3), :text),
+    )
+
+    expect bo.put("{path}/team/bo", "").status() == 404
+    expect bo.delete("{path}/team/ann").status() == 404
+    for trace in [anns, bos] {
+      worlds.also_get([trace, "{trace}/report", "{trace}/latency", "{trace}/problems.csv"])
+    }
+  })
+}
+
 // Creates one team for the tests below, which find each route by themselves.
 fn set_up_team(name: Str) -> Customer {
   (lead, teammate, spare) = (sign_up(name), sign_up("{name}_mate"), sign_up("{name}_spare"))
