@@ -1,4 +1,5 @@
 // These tests run the real server on a simulated network, disk and clock.
+import json
 import tasks
 import server/access_test { Customer }
 import server/request_search
@@ -135,6 +136,30 @@ test "a team's trace is kept as it was sent, until it's replaced or deleted" wit
 
     expect bo.delete(trace).status() == 204
     expect ann.get(trace).status() == 404 and ann.delete(trace).status() == 404
+  })
+}
+
+test "an upload ignores an idempotency key, so the last one wins" with scenarios {
+  with_server(() => {
+    ann = sign_up("ann")
+    trace = "{investigate(ann)}/traces/t"
+    repeating = ann.with_header("idempotency-key", "k")
+    expect repeating.put(trace, one_pair("7", 1), :text).status() == 201
+    expect repeating.put(trace, one_pair("7", 2), :text).status() == 200
+    expect ann.get(trace).body == one_pair("7", 2)
+  })
+}
+
+test "a title or a trace's name may have 200 characters, and no more" with scenarios {
+  with_server(() => {
+    ann = sign_up("ann")
+    path = investigate(ann)
+    for (size, started, uploaded) in [(200, 201, 201), (201, 400, 404)] {
+      text = "é".repeat(size)
+      expect ann.post("/investigations", json.object().put("title", text).finish()).status()
+        == started
+      expect ann.put("{path}/traces/{text.percent_encode()}", capture, :text).status() == uploaded
+    }
   })
 }
 
@@ -285,6 +310,81 @@ test "reports that are read while a trace is replaced leave nothing stale" with 
     for seconds in 1..=3 {
       expect ann.put(trace, one_pair("7", seconds), :text).status() == 200
       expect ann.get("{trace}/latency").int_at("all.max_us") == seconds * 1_000_000
+    }
+  })
+}
+
+type Member = ann | bo
+type Name = first | second
+
+// Each member leads one investigation, so `lead` says which one an action is on.
+type Action =
+  | upload(by: Member, lead: Member, name: Name)
+  | delete(by: Member, lead: Member, name: Name)
+  | share(lead: Member)
+  | unshare(lead: Member)
+  | crash
+
+type Actions = List<Action> where it.size <= 12
+
+fn Member.other(self) -> Member {
+  if self is :ann { :bo } else { :ann }
+}
+
+// After each action, both members ask for every report, so one that's stale or someone else's
+// would be in the cache. Each upload has a latency of its own.
+test "the server agrees with a plain map of teams and traces" (actions: Actions) with scenarios {
+  set_time_limit(2m)
+  with_server(() => {
+    clients = Member.all.map(member => sign_up(member.name))
+    paths = clients.map(client => investigate(client))
+    var shared = Set<Member>(), latencies = Map<(Member, Name), Int>()
+    for seconds, action in actions {
+      match action {
+        :upload(by, lead, name) => {
+          reply =
+            clients[Int(by)].put("{paths[Int(lead)]}/traces/{name}", one_pair("7", seconds), :text)
+          if by == lead or shared.has(lead) {
+            expect reply.status() == if latencies.has((lead, name)) { 200 } else { 201 }
+            latencies[(lead, name)] = seconds * 1_000_000
+          } else {
+            expect reply.status() == 404
+          }
+        }
+        :delete(by, lead, name) => {
+          is_gone =
+            (by == lead or shared.has(lead)) and latencies.swap_remove((lead, name)) is not none
+          expect clients[Int(by)].delete("{paths[Int(lead)]}/traces/{name}").status()
+            == if is_gone { 204 } else { 404 }
+        }
+        :share(lead) => {
+          expect clients[Int(lead)].put("{paths[Int(lead)]}/team/{lead.other()}", "").status()
+            == 204
+          shared.add(lead)
+        }
+        :unshare(lead) => {
+          expect clients[Int(lead)].delete("{paths[Int(lead)]}/team/{lead.other()}").status()
+            == if shared.has(lead) { 204 } else { 404 }
+          shared.retain(it => it != lead)
+        }
+        :crash => {
+          power_loss()
+          start([])
+        }
+      }
+
+      for lead in Member.all {
+        for name in Name.all {
+          for by in Member.all {
+            report = clients[Int(by)].get("{paths[Int(lead)]}/traces/{name}/report")
+            if (by == lead or shared.has(lead)) and latencies.get((lead, name)) is some(micros) {
+              expect report.int_at("pairs.0.latency_us") == micros
+            } else {
+              expect report.status() == 404
+            }
+          }
+        }
+      }
     }
   })
 }

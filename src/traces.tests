@@ -63,6 +63,11 @@ test "an ID may have 128 bytes, and no more" {
   expect refusal(start + "x".repeat(129)) == "line 2: the transaction ID has to have 1 to 128 bytes"
 }
 
+test "a file may have 1,000 columns, and no more" {
+  expect refusal(header.trim() + ",".repeat(997)) == "accepted"
+  expect refusal(header.trim() + ",".repeat(998)).starts_with("line 1: ")
+}
+
 test "a damaged file is read or refused, and never panics" (place: u8, damage: List<u8>) {
   file = "{header}{good_line}{good_line}"
   cut = Int(place) % file.size
