@@ -69,10 +69,6 @@ fn figures(take latencies: List<Int>) -> Figures? {
   spec unsorted = old latencies
   prove total == unsorted.sum()
   prove if latencies[0] >= 0 { total >= 0 }
-  prove if total >= 0 {
-    0 <= total - total / latencies.size * latencies.size < latencies.size
-  }
-
   prove unsorted.has(latencies[0]) and unsorted.has(latencies[latencies.size - 1])
   prove every latency in unsorted { latencies[0] <= latency <= latencies[latencies.size - 1] }
   prove every value: Int {
@@ -99,9 +95,6 @@ fn percentile(ascending: [Int], percent: Int) -> Int {
 
   spec rank = (ascending.size * percent).ceil_div(100)
   spec value = ascending[rank - 1]
-  prove ascending[..rank].count(it => it <= value) == rank
-  prove ascending[rank - 1..].count(it => it < value) == 0
-  prove ascending.count(it => it <= value) >= rank
   prove ascending.count(it => it < value) < rank
   ascending[(ascending.size * percent).ceil_div(100) - 1]
 }

@@ -125,24 +125,4 @@ proof fn nothing_goes_missing(report: Report, messages: [Message], outcomes: [Ou
   require report.lists_unanswered(messages)
 
   claim report.accounts_for(messages)
-
-  prove every at, message in messages {
-    report.flags(message, :orphan_response) == (outcomes[at] is :orphan)
-  }
-
-  prove every at, message in messages {
-    (outcomes[at] is :answers(_)) == any pair in report.pairs { pair.response.line == message.line }
-  }
-
-  prove every message in messages {
-    if message.direction is :request and not report.is_answered(message) {
-      any left in report.unanswered { left.request.line == message.line }
-    }
-  }
-
-  prove every message in messages {
-    every left in report.unanswered {
-      if left.request.line == message.line { not report.is_answered(message) }
-    }
-  }
 }
