@@ -19,6 +19,8 @@
 5. A latency is the time from a request to its response, and is never negative.
 6. A report is always of the trace as it is now, and an upload that was acknowledged isn't lost.
 7. Only an investigation's team can see or change its traces.
+8. A stored trace's messages stay as they were uploaded, and a removed one's are removed too.
+9. A report leaves out no message, and its totals count the whole trace.
 
 ## Other rules
 - IDs are compared as text, so `7` and `07` differ, as do `a` and `A`. Spaces around a cell are
@@ -34,5 +36,6 @@
 - When a lead closes their account, their investigations are deleted for the whole team. What a
   teammate uploaded stays when they leave.
 - A member leads at most 1,000 investigations, each with at most 100 teammates. Their traces count
-  against the lead, who may have 5,000 of them and 1 GiB in all.
+  against the lead, who may have 5,000 of them and 1 GiB in all. So a teammate whose upload is
+  refused can tell that the lead is at a limit, which counts their other investigations too.
 - A title or a trace's name has 1 to 200 characters.

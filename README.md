@@ -68,24 +68,54 @@ If several requests with one ID are open, a response goes to the oldest, and the
 `ambiguous`. The latency figures are given for `all` pairs, and for the `unambiguous` ones alone.
 
 ## What's proved, and what's tested
-Proved of the matcher, for every list of messages:
+The proofs are about calls that return. They trust sign-in and the store.
+
+**Proved of the report,** for every list of messages (src/report_rules.stet):
 - A response answers at most one request, and a request is answered at most once.
-- A matched request comes before its response, and is the oldest open one with that ID.
+- A response is paired with the oldest open request that has its ID, which comes before it.
 - A response is an orphan exactly when no request with its ID is open.
-- A request is a reuse exactly when an earlier one with its ID is still unanswered.
+- A request is flagged as a reuse exactly when an earlier one with its ID is still unanswered.
+- The `unanswered` requests are just those in no pair, so no message goes missing.
+- Each entry shows its own messages' ID, lines and timestamps, and the lists are in trace order.
+- A pair's latency is the time between its two messages. It's never negative, and is missing
+  exactly when the response has the earlier timestamp.
+- A pair is `ambiguous` exactly when its request was ever open together with another of its ID.
+- Each page has the next part of each list, and the whole report's totals.
+- The latency figures are the least, the mean, the percentiles and the greatest of those latencies.
 
-Also proved:
-- A pair's latency is the time between the two messages that it's made from. It's never negative,
-  and is missing exactly when the response has the earlier timestamp.
-- A stored trace can be read from the store only for someone on its investigation's team. This
-  trusts sign-in and the store.
+These proofs start after the CSV is read, and stop before the JSON or the sheet is written. That a
+route passes the right trace through these steps is only tested.
 
-Checked on every change, as the server runs: only its team changes an investigation's traces, and
-only its lead changes the investigation, apart from a teammate who leaves.
+**Proved of every route and job,** and also checked on every change as the server runs:
+- Only its team changes an investigation's traces, and they are deleted with it.
+- Only its lead changes an investigation, apart from a teammate who leaves.
+- A trace's messages are stored in batches. It's saved with the right number of them, and none is
+  added, altered or dropped for as long as the trace is stored.
+- A trace that changes gets a version that no stored trace had. The cache goes by that version.
+- A removed trace stays queued for the sweep until its batches are gone, and a stored one is never
+  queued. That the sweep gets to it is only tested.
 
-Only tested:
-- Reading the CSV, laying the matcher's answer out as a report (against a plain version), the
-  `ambiguous` mark, the latency figures and the sheet.
-- That a cached report is never stale, and is never shown outside the team.
+The last three assume that the saved data starts with no version shared by two traces, or both
+stored and queued. That's proved of a new store and after every change, but isn't checked of data
+that an earlier release saved.
+
+**Also proved:**
+- The function that stores a trace's messages stores them all, and the one that reads them returns
+  the same ones in the same order. That they are the uploaded file's messages is only tested.
+- A stored trace can be read from the store only for someone on its investigation's team. The rules
+  and the code that removes a trace may read one too, but return nothing.
+- The cache is asked only after the caller has passed the team check.
+- That check refuses an outsider in the same way whatever is stored, even if there's no such
+  investigation. That each route makes the check before it reveals anything is only tested.
+
+**Checked as the server runs,** and not proved:
+- A trace's lines ascend, a new version isn't in use, and the sweep is given a queued version. The
+  proofs above rely on these, and a request or a job that breaks one is stopped.
+- The limits on investigations, teammates and stored files. No test reaches the limits on files.
+
+**Only tested:**
+- Reading the CSV, and writing the JSON and the sheet.
+- That a valid request is accepted.
+- That a cached report is never stale, and is never shown for another trace.
 - That an acknowledged upload survives crashes, power losses and a full disk.
 - The largest trace, through the built server.
