@@ -91,7 +91,7 @@ route passes the right trace through these steps is only tested.
 - Only its lead changes an investigation, apart from a teammate who leaves.
 - A trace's messages are stored in batches. It's saved with the right number of them, and none is
   added, altered or dropped for as long as the trace is stored.
-- A trace that changes gets a version that no stored trace had. The cache goes by that version.
+- A trace that changes gets a version that no trace had just before the change.
 - A removed trace stays queued for the sweep until its batches are gone, and a stored one is never
   queued. That the sweep gets to it is only tested.
 
@@ -116,6 +116,6 @@ that an earlier release saved.
 **Only tested:**
 - Reading the CSV, and writing the JSON and the sheet.
 - That a valid request is accepted.
-- That a cached report is never stale, and is never shown for another trace.
+- That the cache, which goes by version, never gives a stale report or another trace's.
 - That an acknowledged upload survives crashes, power losses and a full disk.
 - The largest trace, through the built server.
