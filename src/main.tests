@@ -525,3 +525,18 @@ test "a lead's investigations go with their account, but a teammate's uploads st
     expect bo.get("{bos}/traces/t").body == capture
   })
 }
+
+// A rule in state.stet stops any change that edits over 100 investigations.
+test "a closed account is cleaned up, however many teams it's on" with scenarios {
+  set_time_limit(2m)
+  (led, joined) = each((101, 1), (1, 101))
+  with_server(() => {
+    (ann, bo) = (sign_up("ann"), sign_up("bo"))
+    for _ in 0..led { expect ann.put("{investigate(ann)}/team/bo", "").status() == 204 }
+    for _ in 0..joined { expect bo.put("{investigate(bo)}/team/ann", "").status() == 204 }
+
+    expect ann.delete("/me").status() == 204
+    wait(1m)
+    expect bo.get("/investigations?limit=200").int_at("investigations.size") == joined
+  })
+}

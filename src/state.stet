@@ -75,6 +75,10 @@ pub type State {
 
 pub State is store.Tables
 
+// Other writers wait for a change, and the store refuses one that's too large. Nothing limits how
+// many teams a member is on, so work on all of them has to take several changes.
+const max_edits_per_change = 100
+
 pub const database = saved_state.Database<State>.new()
 
 // Returns the new investigation's id. Its lead is whoever the change is for.
@@ -382,6 +386,14 @@ pub State is saved_state.Stored {
       proved require if before.is_valid() { only_dead }
       proved require if before.is_valid() { is_queued and is_swept }
     }
+
+    var edits = 0
+    is_small = investigations.all_changes(before.investigations, (_, _, _) => {
+      edits += 1
+      edits <= max_edits_per_change
+    })
+
+    tx.guard_rule("a change edits at most 100 investigations", is_small)
 
     tx.guard_rule(
       "a member leads at most 1,000 investigations",

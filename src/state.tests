@@ -154,12 +154,23 @@ test "a lead has at most 100 teammates in an investigation" {
 }
 
 test "a member leads at most 1,000 investigations" {
+  var before = State {}, tx = saved_state.fake_tx("cy", Moment.epoch())
+  already_led = each(999, 1_000)
+  for i in 0..already_led { add_investigation(edit before, "{i}", "cy") }
+  var after = copy before
+  add_investigation(edit after, "one more", "cy")
+  saved_state.run_rules(before, after, edit tx)
+  expect (tx.broken_rule is none) == (already_led < 1_000)
+}
+
+test "a change edits at most 100 investigations" {
   expect is_allowed(
     "cy",
-    (state, _) => for i in 0..1_000 { add_investigation(edit state, "{i}", "cy") },
+    (state, _) => for i in 0..100 { add_investigation(edit state, "{i}", "cy") },
   )
-  expect not is_allowed("cy", (state, _) => {
-    for i in 0..1_001 { add_investigation(edit state, "{i}", "cy") }
+  expect "a change edits at most 100 investigations" == rule_broken_by("ann", (state, _) => {
+    for i in 0..100 { add_investigation(edit state, "{i}", "ann") }
+    state.remove_teammate("a", "bo")
   })
 }
 
