@@ -21,6 +21,8 @@
 7. Only an investigation's team can see or change its traces.
 8. A stored trace's messages stay as they were uploaded, and a removed one's are removed too.
 9. A report leaves out no message, and its totals count the whole trace.
+10. A change edits at most 100 investigations, so closing an account finishes however many teams
+    the member is on.
 
 ## Other rules
 - IDs are compared as text, so `7` and `07` differ, as do `a` and `A`. Spaces around a cell are
@@ -33,8 +35,8 @@
 - Uploading to a name that's in use replaces that trace, and the last upload wins. An upload
   ignores an `idempotency-key`.
 - Anyone may sign up. A lead adds a teammate without asking them, and can't leave or hand over.
-- When a lead closes their account, their investigations are deleted for the whole team. What a
-  teammate uploaded stays when they leave.
+- When a lead closes their account, their investigations are deleted for the whole team, in
+  the background. What a teammate uploaded stays when they leave.
 - A member leads at most 1,000 investigations, each with at most 100 teammates. Their traces count
   against the lead, who may have 5,000 of them and 1 GiB in all. So a teammate whose upload is
   refused can tell that the lead is at a limit, which counts their other investigations too.

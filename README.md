@@ -111,11 +111,13 @@ that an earlier release saved.
 **Checked as the server runs,** and not proved:
 - A trace's lines ascend, a new version isn't in use, and the sweep is given a queued version. The
   proofs above rely on these, and a request or a job that breaks one is stopped.
+- A change edits at most 100 investigations.
 - The limits on investigations, teammates and stored files. No test reaches the limits on files.
 
 **Only tested:**
 - Reading the CSV, and writing the JSON and the sheet.
 - That a valid request is accepted.
+- That a closed account's investigations are deleted, and that it's taken off every team.
 - That the cache, which goes by version, never gives a stale report or another trace's.
 - That an acknowledged upload survives crashes, power losses and a full disk.
 - The largest trace, through the built server.

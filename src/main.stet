@@ -31,8 +31,8 @@ claim never uses private_rows.read_as except [
   State.rules,
 ]
 
-// Traces count against their investigation's lead. All of a lead's are deleted in one change when
-// they close their account, so their number is kept to what a change handles well.
+// Traces count against their investigation's lead. All of a lead's may be in one investigation,
+// which is deleted in one change, so their number is kept to what a change handles well.
 const store_options = saved_state.Options {
   files: attachments.Options { max_bytes_per_owner: 1 << 30, max_files_per_owner: 5_000 },
 }

@@ -532,8 +532,13 @@ test "a closed account is cleaned up, however many teams it's on" with scenarios
   (led, joined) = each((101, 1), (1, 101))
   with_server(() => {
     (ann, bo) = (sign_up("ann"), sign_up("bo"))
-    for _ in 0..led { expect ann.put("{investigate(ann)}/team/bo", "").status() == 204 }
-    for _ in 0..joined { expect bo.put("{investigate(bo)}/team/ann", "").status() == 204 }
+    for _ in 0..led {
+      expect ann.put("{investigate(ann)}/team/bo", "").status() == 204
+    }
+
+    for _ in 0..joined {
+      expect bo.put("{investigate(bo)}/team/ann", "").status() == 204
+    }
 
     expect ann.delete("/me").status() == 204
     wait(1m)

@@ -271,12 +271,14 @@ fn State.sweep(edit self, edit _tx: Tx, version: Str) {
   @discarded.remove(version)
 }
 
-// Deletes what a removed member led, and takes them off other teams. The library calls it as that
-// member.
-pub fn State.remove_member(edit self, edit tx: Tx, _member_id: Str) {
+// Does one change's share of cleaning up after a removed member, who is the one that `tx` is for.
+// What they led is deleted first, and then they're taken off other teams. Returns false if there
+// was nothing left to do.
+pub fn State.clean_up_member(edit self, tx: Tx) -> Bool {
   // A new table won't compile until it's listed here.
   State { investigations: _, traces: _, batches: _, discarded: _ } = self
-  for id in @investigations.all_with_key(it => it.lead, tx.user_id).keys() {
+  led = @investigations.all_with_key(it => it.lead, tx.user_id).limit(max_edits_per_change).keys()
+  for id in led {
     invariant if (old self).is_valid() { @is_valid() }
     invariant @only_removes_traces(old self)
     invariant every gone: Text {
@@ -288,9 +290,12 @@ pub fn State.remove_member(edit self, edit tx: Tx, _member_id: Str) {
     @remove_investigation(tx, id)
   }
 
-  for id in @investigations.all_with_key(it => it.team, tx.user_id).keys() {
-    @remove_teammate(id, tx.user_id)
-  }
+  if not led.is_empty() { return true }
+
+  joined =
+    @investigations.all_with_key(it => it.team, tx.user_id).limit(max_edits_per_change).keys()
+  for id in joined { @remove_teammate(id, tx.user_id) }
+  not joined.is_empty()
 }
 
 pub State is saved_state.Stored {

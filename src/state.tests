@@ -200,10 +200,35 @@ test "a removed member's investigations are deleted, and nobody else's are" {
   add_investigation(edit state, "c", "cy")
   for member in ["ann", "bo"] { state.add_teammate("c", member) }
   add_trace(edit state, edit tx, "c", "t")
-  state.remove_member(edit tx, "ann")
+  while state.clean_up_member(tx) {}
   sweep_all(edit state, edit tx)
   expect state.traces.all().keys() == [("c", "t")]
   expect state.batches.all().values().map(batch => batch.owner) == ["c"]
   expect state.investigations.all().keys() == ["c"]
   expect state.investigations.get("c")?.teammates == ["bo"]
+}
+
+test "a removed member's cleanup keeps the rules, and ends with them on no team" {
+  (led, joined) = (each(0, 100, 201), each(0, 100, 201))
+  var state = State {}, tx = saved_state.fake_tx("ann", Moment.epoch())
+  for i in 0..led { add_investigation(edit state, "led {i}", "ann") }
+  for i in 0..joined {
+    add_investigation(edit state, "joined {i}", "cy")
+    for member in ["ann", "bo"] { state.add_teammate("joined {i}", member) }
+  }
+
+  loop {
+    before = copy state
+    if not state.clean_up_member(tx) { break }
+    saved_state.run_rules(before, state, edit tx)
+    expect tx.broken_rule is none
+
+    // However many teams strangers have put her on, her own traces don't wait for those.
+    if state.investigations.count_by(it => it.lead, "ann") > 0 {
+      expect state.investigations.all().values().count(it => it.teammates.has("ann")) == joined
+    }
+  }
+
+  expect state.investigations.size() == joined
+  expect state.investigations.all().values().all(it => it.lead == "cy" and it.teammates == ["bo"])
 }
