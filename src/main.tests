@@ -545,3 +545,11 @@ test "a closed account is cleaned up, however many teams it's on" with scenarios
     expect bo.get("/investigations?limit=200").int_at("investigations.size") == joined
   })
 }
+
+test "a name that looks like an email address is refused, since no lead could add it"
+    with scenarios {
+  with_server(() => {
+    refused = anonymous().post("/join", `{"name":"bo@example.com","password":"a long password"}`)
+    expect refused.status() == 400 and refused.text_at("error") == "bad_name"
+  })
+}
