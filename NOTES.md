@@ -10,6 +10,9 @@
   timestamp than its request, they are still a pair, but one with no latency.
 - **What does a trace look like?** The spec gives no format, so it is CSV, as README.md describes.
 - **Who is on a team?** Whoever starts an investigation is its lead, and adds the others by name.
+- **May a name be an email address?** No: sign-up refuses an `@` after the first character. Nothing
+  here confirms an address, so a stranger could take a colleague's and be added in their place. An
+  older account with such a name still works, but can't be added to a team.
 
 ## Rules that must always hold
 1. A response answers at most one request, and a request is answered at most once.

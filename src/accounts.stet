@@ -1,4 +1,5 @@
 // Signing up, logging in and leaving.
+import error
 import server/account
 import server/http { Anyone, NoLimit, Request, Response, SignedIn }
 import server/members
@@ -26,7 +27,14 @@ pub fn add_routes(edit router: http.Router<Text>) {
 // server/members limits these two itself. Give any other route that lets anyone write a rate limit
 // (`stet doc http.Limit`).
 fn join(_: Anyone<NoLimit>, request: Request) -> Response {
-  members.sign_up_by_name(request, database)
+  members.sign_up_and_log_in(request, members.login_in(request, "name"), database, (_, member) => {
+    // A lead can only add an address that's been confirmed, and this service sends no mail.
+    if member.unconfirmed {
+      fail error.bad_request("a name can't look like an email address", code: "bad_name")
+    }
+
+    member.to_member().to_response()
+  })
 }
 
 fn log_in(_: Anyone<NoLimit>, request: Request) -> Response {

@@ -549,8 +549,10 @@ test "a closed account is cleaned up, however many teams it's on" with scenarios
 test "a name that looks like an email address is refused, since no lead could add it"
     with scenarios {
   with_server(() => {
-    refused = anonymous().post("/join", `{"name":"bo@example.com","password":"a long password"}`)
+    login = `{"name":"bo@example.com","password":"a long password"}`
+    refused = anonymous().post("/join", login)
     expect refused.status() == 400 and refused.text_at("error") == "bad_name"
+    expect anonymous().post("/login", login).status() == 401
   })
 }
 
