@@ -94,3 +94,8 @@ test "two messages can't share a line" {
   expect refusal("{header}{good_line.trim()}\r{good_line}")
     == "line 2: a CR isn't followed by an LF"
 }
+
+test "other columns are ignored, even if they share a name" {
+  others = each("info,info", "ms,MS", " , ")
+  expect refusal("{header.trim()},{others}\n{good_line.trim()},a,b") == "accepted"
+}
