@@ -99,3 +99,27 @@ test "other columns are ignored, even if they share a name" {
   others = each("info,info", "ms,MS", " , ")
   expect refusal("{header.trim()},{others}\n{good_line.trim()},a,b") == "accepted"
 }
+
+// A column that the service doesn't use, and where it goes among those before it.
+type OtherName = info | capitals | blank | space | lookalike
+data OtherColumn { name: OtherName, position: u8 }
+
+table heading(name: OtherName) -> Str {
+  :info      => "info"
+  :capitals  => "INFO"
+  :blank     => ""
+  :space     => " "
+  :lookalike => "timestamp_2"
+}
+
+test "other columns make no difference to the messages" (others: List<OtherColumn>) {
+  var names: List<Text> = ["timestamp", "direction", "transaction_id"]
+  var cells: List<Text> = ["1970-01-01T00:00:01Z", "request", "7"]
+  for other in others.first_items(max_columns - names.size) {
+    position = Int(other.position) % (names.size + 1)
+    names.insert(position, heading(other.name))
+    cells.insert(position, "response")
+  }
+
+  expect parse("{names.join(",")}\n{cells.join(",")}") == parse("{header}{good_line}")
+}
