@@ -30,6 +30,7 @@
 ## Other rules
 - IDs are compared as text, so `7` and `07` differ, as do `a` and `A`. Spaces around a cell are
   ignored, and so is the case of a direction or a column's name. A file may have 1,000 columns.
+- Other columns may share a name, but a file that has one of the three twice is refused.
 - A file with only a header is a trace with an empty report.
 - A request that's still open when the trace ends isn't a problem message, so it's not on the sheet.
 - A pair with no latency is left out of the figures, and counted as `pairs_without_latency`.

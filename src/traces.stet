@@ -29,11 +29,11 @@ pub fn parse(file: [u8]) -> List<Message> {
 }
 
 fn read_messages(text: Str) -> List<Message> {
-  var reader = csv.named_reader(text, ',', max_columns)
-  reader.rename_columns(name => name.trim().lower_ascii())
-  columns = Columns.find(reader.names) else fail bad_trace(
-    "the first line has to name the columns timestamp, direction and transaction_id"
-  )
+  // `csv.named_reader` would refuse a name that's repeated among the columns that aren't used.
+  var reader = csv.reader(text, ',')
+  reader.max_cells = max_columns
+  if not reader.next() { fail missing_column() }
+  columns = Columns.find(reader.row.map(name => name.trim().lower_ascii()), reader.line)
 
   var messages = List<Message>()
   while reader.next() { messages.push(columns.read_message(reader.row, reader.line)) }
@@ -41,18 +41,30 @@ fn read_messages(text: Str) -> List<Message> {
   messages
 }
 
-// Where each of a message's fields is in a row.
-type Columns { timestamp: Size, direction: Size, transaction_id: Size }
+// How many cells a row has, and where each of a message's fields is among them.
+type Columns { count: Size, timestamp: Size, direction: Size, transaction_id: Size }
 
-fn Columns.find(names: [Text]) -> Columns? {
+fn Columns.find(names: [Text], line: Size) -> Columns {
   Columns {
-    timestamp: try names.find("timestamp"),
-    direction: try names.find("direction"),
-    transaction_id: try names.find("transaction_id"),
+    count: names.size,
+    timestamp: position_of("timestamp", names, line),
+    direction: position_of("direction", names, line),
+    transaction_id: position_of("transaction_id", names, line),
   }
 }
 
+fn position_of(name: Str, names: [Text], line: Size) -> Size {
+  if names.count(it => it == name) > 1 { fail csv.ParseError { line, kind: :duplicate_column } }
+  names.find(name) else fail missing_column()
+}
+
+fn missing_column() -> error.Error {
+  bad_trace("the first line has to name the columns timestamp, direction and transaction_id")
+}
+
 fn Columns.read_message(self, row: [Text], line: Size) -> Message {
+  if row.size != @count { fail csv.ParseError { line, kind: :wrong_cell_count } }
+
   timestamp = time.parse(row[@timestamp].trim())
     else fail bad_trace("line {line}: the timestamp has to be like 2027-01-07T08:00:00.250Z")
 

@@ -40,6 +40,11 @@ test "a file without the three columns is refused" {
   expect refusal([0xff, 0xfe]) == "the trace isn't UTF-8 text"
 }
 
+test "a file that has one of the three columns twice is refused" {
+  again = each("timestamp", " Direction", "transaction_id")
+  expect refusal("{header.trim()},{again}\n") == "line 1: two columns have the same name"
+}
+
 test "one bad line refuses the file, and is named" {
   (line, reason) = each(
     ("12.5,request,7", "the timestamp has to be like 2027-01-07T08:00:00.250Z"),
