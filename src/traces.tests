@@ -128,3 +128,8 @@ test "other columns make no difference to the messages" (others: List<OtherColum
 
   expect parse("{names.join(",")}\n{cells.join(",")}") == parse("{header}{good_line}")
 }
+
+test "spaces around a cell are ignored, even if it's in quotes" {
+  expect parse("{header}1970-01-01T00:00:01Z, \"request\" , \"7\"\n")
+    == parse("{header}{good_line}")
+}
