@@ -29,8 +29,10 @@ pub fn parse(file: [u8]) -> List<Message> {
 }
 
 fn read_messages(text: Str) -> List<Message> {
+  strict = csv.repair(text, ',', csv.Leniency { trim_around_quotes: true })
+
   // `csv.named_reader` would refuse a name that's repeated among the columns that aren't used.
-  var reader = csv.reader(text, ',')
+  var reader = csv.reader(strict, ',')
   reader.max_cells = max_columns
   if not reader.next() { fail missing_column() }
   columns = Columns.find(reader.row.map(name => name.trim().lower_ascii()), reader.line)

@@ -133,3 +133,50 @@ test "spaces around a cell are ignored, even if it's in quotes" {
   expect parse("{header}1970-01-01T00:00:01Z, \"request\" , \"7\"\n")
     == parse("{header}{good_line}")
 }
+
+// The ways that a cell can be written.
+type Padding = tight | space | tab
+data Style { before: Padding, is_quoted: Bool, after: Padding }
+type IdPart = digit | comma | quote | line_break | inner_space
+type IdParts = List<IdPart> where it.size <= 8
+
+table blank(padding: Padding) -> Str {
+  :tight => ""
+  :space => " "
+  :tab   => "\t"
+}
+
+table spelling(part: IdPart) -> Str {
+  :digit       => "0"
+  :comma       => ","
+  :quote       => "\""
+  :line_break  => "\n"
+  :inner_space => " "
+}
+
+fn written(cells: [Str], styles: [Style; 3]) -> Text {
+  var row = List<Text>()
+  for i, cell in cells {
+    style = styles[i]
+    is_quoted = style.is_quoted or cell.has(',') or cell.has('"') or cell.has('\n')
+    text = if is_quoted { "\"{cell.replace("\"", "\"\"")}\"" } else { "{cell}" }
+    row.push("{blank(style.before)}{text}{blank(style.after)}")
+  }
+
+  row.join(",")
+}
+
+test "a message is read as it was written, however its cells are quoted and spaced" (
+  styles: [Style; 3],
+  parts: IdParts,
+) {
+  id = "a{parts.map(part => spelling(part)).join("")}z"
+  names = written(["timestamp", "direction", "transaction_id"], styles)
+  row = written(["1970-01-01T00:00:01Z", "request", id], styles)
+  start = each("", "\u{feff}")
+  messages = parse("{start}{[names, row, row].join(each("\n", "\r\n"))}")
+  expect messages.map(it => it.line) == [2, 3 + id.count("\n")]
+  expect messages.all(it => {
+    it.timestamp == at(1_000_000) and it.direction is :request and it.transaction_id == id
+  })
+}
