@@ -180,3 +180,8 @@ test "a message is read as it was written, however its cells are quoted and spac
     it.timestamp == at(1_000_000) and it.direction is :request and it.transaction_id == id
   })
 }
+
+test "a line that isn't UTF-8 is named" {
+  latin_1 = concat(["{header}{good_line}1970-01-01T00:00:01Z,request,caf", [0xe9], "\n{good_line}"])
+  expect refusal(latin_1) == "line 3: the trace isn't UTF-8 text"
+}
