@@ -185,3 +185,17 @@ test "a line that isn't UTF-8 is named" {
   latin_1 = concat(["{header}{good_line}1970-01-01T00:00:01Z,request,caf", [0xe9], "\n{good_line}"])
   expect refusal(latin_1) == "line 3: the trace isn't UTF-8 text"
 }
+
+test "whatever is wrong with a line, the refusal names it" (
+  lines_before: u8,
+  place: u8,
+  damage: List<u8>,
+) {
+  cut = Int(place) % good_line.size
+
+  // A line break would make it two lines, of which either may be the bad one.
+  stray = damage.filter(byte => byte != '\n')
+  line = concat([good_line.bytes[..cut], stray, good_line.bytes[cut..]])
+  outcome = refusal(concat([header, good_line.repeat(Int(lines_before)), line, good_line]))
+  expect outcome == "accepted" or outcome.starts_with("line {Int(lines_before) + 2}: ")
+}
