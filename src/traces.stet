@@ -22,10 +22,20 @@ const max_columns = 1_000
 // Returns the file's messages, in its order. One bad line fails the whole file with 400, since a
 // skipped request would make its response look like an orphan.
 pub fn parse(file: [u8]) -> List<Message> {
-  text = file.utf8() else fail bad_trace("the trace isn't UTF-8 text")
+  text =
+    file.utf8() else fail bad_trace("line {first_line_not_utf8(file)}: the trace isn't UTF-8 text")
+
   read_messages(text) catch csv.ParseError(e) {
     fail bad_trace("line {e.line}: {e.kind.message()}")
   }
+}
+
+fn first_line_not_utf8(file: [u8]) -> Int {
+  for index, line in file.split('\n') {
+    if line.utf8() is none { return index + 1 }
+  }
+
+  panic("a file is UTF-8 if each of its lines is")
 }
 
 fn read_messages(text: Str) -> List<Message> {

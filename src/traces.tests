@@ -37,7 +37,7 @@ test "a file without the three columns is refused" {
   expect refusal(each("", good_line, "timestamp,direction\n"))
     == "the first line has to name the columns timestamp, direction and transaction_id"
   expect refusal("timestamp,direction,transaction_id,Direction\n").starts_with("line 1: ")
-  expect refusal([0xff, 0xfe]) == "the trace isn't UTF-8 text"
+  expect refusal([0xff, 0xfe]) == "line 1: the trace isn't UTF-8 text"
 }
 
 test "a file that has one of the three columns twice is refused" {
