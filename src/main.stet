@@ -6,6 +6,7 @@ import settings
 import system
 import server/attachments
 import server/auth
+import server/cached
 import server/config
 import server/http
 import server/members
@@ -30,6 +31,9 @@ claim never uses private_rows.read_as except [
   State.remove_trace,
   State.rules,
 ]
+
+// `cached_view` claims that it checks the caller before it asks the cache. No other code asks it.
+claim never uses cached.any_answer except [findings.cached_view]
 
 // Traces count against their investigation's lead. All of a lead's may be in one investigation,
 // which is deleted in one change, so their number is kept to what a change handles well.
