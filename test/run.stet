@@ -1,27 +1,9 @@
 // Checks the built server, for what a simulation can't show: real sockets and files, and the
-// largest trace. It runs in an empty folder, with the program's path in PROGRAM, a free port in
-// PORT, and its address in URL.
+// largest trace.
 import exec
-import json { Json }
-import settings
 import unix
 import web
-
-data Login is Json { name: Text, password: Text }
-data Joined is Json { token: Text }
-data Started is Json { id: Text }
-
-const max_trace_bytes = 10 << 20
-const header = "timestamp,direction,transaction_id\n"
-
-// Starts the server, and waits until it says that it's ready.
-fn start() -> exec.Child {
-  program = settings.program("PROGRAM") else panic("PROGRAM isn't set")
-  options = exec.Start { output: :pipe, error: :inherit, overrides: exec.any_environment() }
-  :started(server) = exec.start(program, options) else panic("the server didn't start")
-  if Exec.stream(server, :output)?.next() is none { panic("the server didn't start") }
-  server
-}
+import ./built { ensure, header, max_trace_bytes, put }
 
 // Returns a file of exactly the largest size, with as many copies of `lines` as fit, and their
 // count.
@@ -30,21 +12,10 @@ fn largest_trace(lines: Str) -> (Text, Int) {
   ("{header}{lines.repeat(copies)}".pad_end(max_trace_bytes, '\n'), copies)
 }
 
-fn put(file: Str) -> web.Request {
-  web.Request { method: "PUT", body: :bytes("text/csv", file) }
-}
-
-fn ensure(holds: Bool, expectation: Str) {
-  if not holds { panic("expected that {expectation}") }
-}
-
 fn main() {
-  url = settings.url("URL") else panic("URL isn't set")
-  var api = web.Client { site: web.site(url) }, server = start()
-  login = Login { name: "ann", password: "a long password" }
-  token = api.post_json<Joined>("/join", json.encode(login)).token
-  api.auth = web.bearer_from_secret(copy token, url)
-  id = api.post_json<Started>("/investigations", `{"title":"Dropped calls"}`).id
+  var server = built.start(shows_log: true)
+  api = built.sign_up("ann")
+  id = built.investigate(api)
 
   // The second trace has the most messages and problems that a file can hold.
   (paired, pairs) =
@@ -57,7 +28,7 @@ fn main() {
 
   // The traces are really on the disk.
   _ = exec.stop(server, :kill, 0s)
-  server = start()
+  server = built.start(shows_log: true)
   ensure(api.get("/investigations/{id}/traces/paired").text() == paired, "the file is kept")
 
   // The second round is answered from the cache.
