@@ -112,7 +112,7 @@ that an earlier release saved.
 - A trace's lines ascend, a new version isn't in use, and the sweep is given a queued version. The
   proofs above rely on these, and a request or a job that breaks one is stopped.
 - A change edits at most 100 investigations.
-- The limits on investigations, teammates and stored files. No test reaches the limits on files.
+- The limits on investigations, teammates and stored files.
 
 **Only tested:**
 - Reading the CSV, and writing the JSON and the sheet.
@@ -121,3 +121,8 @@ that an earlier release saved.
 - That the cache, which goes by version, never gives a stale report or another trace's.
 - That an acknowledged upload survives crashes, power losses and a full disk.
 - The largest trace, through the built server.
+
+The gate leaves out the test of the limits on stored files, since it writes 1 GiB. To run it, build
+the server, and then:
+
+    DATA=$(mktemp -d) PROGRAM=tmp/main PORT=8090 URL=http://127.0.0.1:8090 stet run slow/limits.stet
