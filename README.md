@@ -9,7 +9,8 @@ IDs and orphan responses.
     tmp/main
 
 It listens on http://127.0.0.1:8080 and keeps its data in data/. `HOST`, `PORT` and `DATA` change
-those. Then, in another shell:
+those. It needs about 512 MB of memory to take several of the largest traces at once. Then, in
+another shell:
 
     S=http://127.0.0.1:8080
     TOKEN=$(curl -s $S/join --json '{"name": "ann", "password": "a long password"}' |
@@ -102,8 +103,8 @@ that an earlier release saved.
 **Also proved:**
 - The function that stores a trace's messages stores them all, and the one that reads them returns
   the same ones in the same order. That they are the uploaded file's messages is only tested.
-- A stored trace can be read from the store only for someone on its investigation's team. The rules
-  and the code that removes a trace may read one too, but return nothing.
+- A trace's file and messages can be read from the store only for someone on its investigation's
+  team. That outsiders can't see its name, or an investigation's title or team, is only tested.
 - The cache is asked only after the caller has passed the team check.
 - That check refuses an outsider in the same way whatever is stored, even if there's no such
   investigation. That each route makes the check before it reveals anything is only tested.
