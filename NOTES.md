@@ -1,34 +1,14 @@
 # Notes
 
 ## Open questions about the spec
-- **Which request does a response answer when several with its ID are open?** The oldest. A request
-  that reuses an ID is flagged, but it is open like any other, so a second response answers it and
-  is no orphan. Nothing times out, so after one lost response, every later request with that ID is
-  flagged, and is paired with the response of the one after it. The report marks such pairs as
-  `ambiguous`, and the latency figures are given with and without them. So if ID 7 is used once a
-  minute and answered in 10 ms, one lost response makes every later latency 60.01 s, and puts every
-  later request on the vendor's sheet. Answering the newest would give 10 ms there, and a timeout
-  would stop the flags too, but the spec gives none.
-- **Is "before in the trace" by line or by timestamp?** By line. If a response has an earlier
-  timestamp than its request, they are still a pair, but one with no latency.
-- **What does a trace look like?** The spec gives no format, so it is CSV, as README.md describes.
-  A quoted cell may span lines. So if a stray quote opens a cell, and another ends a later line's,
-  the messages between them are taken for that cell's text, with no warning, and their responses
-  show as orphans. Refusing line breaks in cells would catch that, but also refuse longer notes.
-- **Who is on a team?** Whoever starts an investigation is its lead, and adds the others by name.
-- **Should joining a team need consent?** It doesn't, so a stranger can fill a member's list with
-  investigations, and add them again when they leave.
-- **Whose allowance do traces use?** The lead's, across all of their investigations. So one teammate
-  can use it up for the others, and can tell from a refused upload that the lead is at a limit.
-- **May a name be an email address?** No: sign-up refuses an `@` after the first character. Nothing
-  here confirms an address, so a stranger could take a colleague's and be added in their place. An
-  older account with such a name still works, but can't be added to a team.
+None.
 
 ## Rules that must always hold
 1. A response answers at most one request, and a request is answered at most once.
 2. A matched request has its response's ID, and comes before it in the trace.
 3. A response is an orphan exactly when no request with its ID is open at that moment.
-4. A request is flagged as a reuse exactly when an earlier one with its ID is still unanswered.
+4. A request is flagged as a reuse exactly when an earlier one with its ID is still open, which is
+   to say neither answered nor timed out.
 5. A latency is the time from a request to its response, and is never negative.
 6. A report is always of the trace as it is now, and an upload that was acknowledged isn't lost.
 7. Only an investigation's team can see or change its traces.
@@ -36,8 +16,24 @@
 9. A report leaves out no message, and its totals count the whole trace.
 10. A change edits at most 100 investigations, so closing an account finishes however many teams
     the member is on.
+11. Every request is exactly one of paired, timed out or unanswered, and no pair's latency is over
+    the timeout.
+12. An open request times out exactly at the first later line, of any ID or direction, whose
+    timestamp is more than the timeout after its own. That's before that line is matched, and is
+    for good. The trace's end times nothing out.
+13. A report, its figures and its sheet always go by the timeout asked for, or else the one saved
+    now. Only the lead changes the saved one.
 
 ## Other rules
+- "Before" and "later" go by line. If a response has an earlier timestamp than its request, they
+  are still a pair, but one with no latency.
+- A request that reuses an ID is open like any other, so a second response answers it.
+- Flags and `ambiguous` marks from while a request was open stay after it times out.
+- One timestamp far in the future times out every request that's open at its line.
+- An orphan is late if the previous message with its ID is a request. So if two requests with one
+  ID time out, the first response after them is late for the second, and the next isn't late.
+- `?timeout_ms=` takes just digits or `none`, so an empty value gets 400. Someone who may not set
+  the timeout gets 403 or 404, even if what they sent is bad too.
 - IDs are compared as text, so `7` and `07` differ, as do `a` and `A`. Spaces around a cell are
   ignored, and so is the case of a direction or a column's name. A file may have 1,000 columns.
 - Other columns may share a name, but a file that has one of the three twice is refused.
@@ -51,10 +47,12 @@
 - The sheet puts a `'` before an ID that a spreadsheet might run or convert, such as `=A1` or `007`.
 - Uploading to a name that's in use replaces that trace, and the last upload wins. An upload
   ignores an `idempotency-key`.
-- Anyone may sign up. A lead can't leave or hand over.
+- Anyone may sign up, but not with an `@` after a name's first character, since nothing here
+  confirms an email address. An older account with such a name works, but can't be added to a team.
+- A lead adds teammates by name, without their consent. A lead can't leave or hand over.
 - When a lead closes their account, their investigations are deleted for the whole team, in
   the background. What a teammate uploaded stays when they leave.
 - A member leads at most 1,000 investigations, each with at most 100 teammates. Their traces count
-  against the lead, who may have 5,000 of them and 1 GiB in all.
+  against the lead, who may have 5,000 of them and 1 GiB in all, so one teammate can use that up.
 - A title or a trace's name has 1 to 200 characters. A name can't be `.` or `..`, or have a slash
   or a control character.
