@@ -60,7 +60,7 @@ fn download_problems(
   messages =
     database.read(request, state => access.viewer_for(state, caller, id).messages(state, name))
   request.compute(() => {
-    sheet = problem_sheet.sheet_of(reports.report_on(messages).problems)
+    sheet = problem_sheet.sheet_of(reports.report_on(messages, none).problems)
     sheets.download("{name.trim_suffix(".csv")}-problems.csv", sheet)
   })
 }
@@ -97,6 +97,6 @@ fn cached_view<T: Json + Copy + Owned>(
     })
 
     logging.info("match trace", [("messages", "{messages.size}")])
-    request.compute(() => make_view(reports.report_on(messages)))
+    request.compute(() => make_view(reports.report_on(messages, none)))
   })
 }

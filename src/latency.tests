@@ -1,6 +1,6 @@
 import ./samples { scripted }
 
-fn summary_of(script: Str) -> Summary { summarize(reports.report_on(scripted(script)).pairs) }
+fn summary_of(script: Str) -> Summary { summarize(reports.report_on(scripted(script), none).pairs) }
 
 test "a trace with no pairs has no figures" {
   expect json.encode(summary_of(each("", "<a >a")))

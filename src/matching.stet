@@ -7,7 +7,7 @@ pub type Outcome = opens | reuses(Size) | answers(Size) | orphan
 
 // Whether the message at `request` is a request that came before position `at`, and that nothing
 // before that position has answered.
-pub spec fn is_open(messages: [Message], outcomes: [Outcome], request: Int, at: Int) -> Bool {
+pub spec fn is_unanswered(messages: [Message], outcomes: [Outcome], request: Int, at: Int) -> Bool {
   0 <= request < at <= messages.size
     and at <= outcomes.size
     and messages[request].direction is :request
@@ -16,30 +16,41 @@ pub spec fn is_open(messages: [Message], outcomes: [Outcome], request: Int, at: 
     }
 }
 
-// Whether `request` is open when the message at `at` arrives, and has that message's ID.
-pub spec fn awaits(messages: [Message], outcomes: [Outcome], request: Int, at: Int) -> Bool {
-  is_open(messages, outcomes, request, at)
-    and at < messages.size
+// Whether `request` is open when the message at `at` is matched, and has that message's ID.
+pub spec fn awaits(
+  messages: [Message],
+  expiries: [Size],
+  outcomes: [Outcome],
+  request: Int,
+  at: Int,
+) -> Bool {
+  is_unanswered(messages, outcomes, request, at)
+    and at < messages.size == expiries.size
+    and at < expiries[request]
     and messages[request].transaction_id == messages[at].transaction_id
 }
 
 // Whether the message at `at` has the outcome that the rules give it.
-pub spec fn is_right(messages: [Message], outcomes: [Outcome], at: Int) -> Bool {
+pub spec fn is_right(messages: [Message], expiries: [Size], outcomes: [Outcome], at: Int) -> Bool {
   0 <= at < messages.size
     and at < outcomes.size
     and (outcomes[at] is :opens | :reuses(_)) == (messages[at].direction is :request)
     and match outcomes[at] {
-      :opens | :orphan => every request in 0..at { not awaits(messages, outcomes, request, at) }
-      :reuses(oldest) | :answers(oldest) => awaits(messages, outcomes, oldest, at)
-        and every request in 0..oldest { not awaits(messages, outcomes, request, at) }
+      :opens | :orphan => every request in 0..at {
+        not awaits(messages, expiries, outcomes, request, at)
+      }
+      :reuses(oldest) | :answers(oldest) => awaits(messages, expiries, outcomes, oldest, at)
+        and every request in 0..oldest { not awaits(messages, expiries, outcomes, request, at) }
     }
 }
 
 // Returns the outcome of each message. A request that reuses an ID is open like any other, and
-// waits its turn behind the earlier ones.
-pub fn match_messages(messages: [Message]) -> List<Outcome> {
+// waits its turn behind the earlier ones. It's closed from the position that `expiries` gives it.
+pub fn match_messages(messages: [Message], expiries: [Size]) -> List<Outcome> {
+  require expiries.size == messages.size
+
   claim result.size == messages.size
-  claim every at in 0..messages.size { is_right(messages, result, at) }
+  claim every at in 0..messages.size { is_right(messages, expiries, result, at) }
 
   // No request is answered twice.
   claim every first in 0..result.size {
@@ -48,10 +59,11 @@ pub fn match_messages(messages: [Message]) -> List<Outcome> {
     }
   }
 
-  // No response is given to a later message, to another response or to another transaction.
+  // No response is given to a later message, to an expired one, to another response or to another
+  // transaction.
   claim every at, outcome in result {
     if outcome is :answers(request) {
-      request < at
+      request < at < expiries[request]
         and messages[request].direction is :request
         and messages[request].transaction_id == messages[at].transaction_id
     }
@@ -60,15 +72,20 @@ pub fn match_messages(messages: [Message]) -> List<Outcome> {
   var outcomes = List<Outcome>(), queues = Map<Text, Queue>()
   for at, message in messages {
     invariant outcomes.size == at
-    invariant every i in 0..at { is_right(messages, outcomes, i) }
+    invariant every i in 0..at { is_right(messages, expiries, outcomes, i) }
     invariant every id: Text {
       every request: Int {
-        (queues.get(id) is some(queue) and queue.holds(request))
-          == (is_open(messages, outcomes, request, at) and messages[request].transaction_id == id)
+        if is_unanswered(messages, outcomes, request, at)
+            and messages[request].transaction_id == id {
+          (queues.get(id) is some(queue) and queue.holds(request)) or expiries[request] <= at
+        } else {
+          not (queues.get(id) is some(queue) and queue.holds(request))
+        }
       }
     }
 
     edit queue = queues.get_or_insert(message.transaction_id, Queue {})
+    queue.drop_expired(expiries, at)
     match message.direction {
       :request => {
         outcomes.push(if queue.oldest() is some(request) { :reuses(request) } else { :opens })
@@ -85,16 +102,16 @@ pub fn match_messages(messages: [Message]) -> List<Outcome> {
   outcomes
 }
 
-// The positions of the requests with one ID. The first `answered` are closed, and the rest are
-// open.
-type Queue { requests: List<Size> = [], answered: Size = 0 }
-  claim @answered <= @requests.size
-  claim every i in @answered..@requests.size {
-    every j in @answered..i { @requests[j] < @requests[i] }
+// The positions of the requests with one ID. The first `closed` are answered or timed out. The
+// rest are open, or have timed out behind an older one and are dropped when they reach the front.
+type Queue { requests: List<Size> = [], closed: Size = 0 }
+  claim @closed <= @requests.size
+  claim every i in @closed..@requests.size {
+    every j in @closed..i { @requests[j] < @requests[i] }
   }
 
 spec fn Queue.holds(self, request: Int) -> Bool {
-  any i in @answered..@requests.size { @requests[i] == request }
+  any i in @closed..@requests.size { @requests[i] == request }
 }
 
 fn Queue.oldest(self) -> Size? {
@@ -103,7 +120,7 @@ fn Queue.oldest(self) -> Size? {
     if @holds(request) { result is some(oldest) and oldest <= request }
   }
 
-  @requests.get(@answered)
+  @requests.get(@closed)
 }
 
 fn Queue.add(edit self, request: Size) {
@@ -113,7 +130,7 @@ fn Queue.add(edit self, request: Size) {
 
   claim every at: Int { @holds(at) == ((old self).holds(at) or at == request) }
 
-  prove every i in @answered..@requests.size { @holds(@requests[i]) }
+  prove every i in @closed..@requests.size { @holds(@requests[i]) }
   @requests.push(request)
 }
 
@@ -124,6 +141,20 @@ fn Queue.take_oldest(edit self) -> Size? {
   }
 
   oldest = try @oldest()
-  @answered += 1
+  @closed += 1
   oldest
+}
+
+// Drops requests from the front until the oldest is one that's still open at position `at`.
+fn Queue.drop_expired(edit self, expiries: [Size], at: Size) {
+  claim if @oldest() is some(request) { request < expiries.size and at < expiries[request] }
+  claim every request: Int {
+    if @holds(request) {
+      (old self).holds(request)
+    } else {
+      not (old self).holds(request) or (0 <= request < expiries.size and expiries[request] <= at)
+    }
+  }
+
+  while @oldest() is some(request) and expiries[request] <= at { @closed += 1 }
 }

@@ -1,6 +1,10 @@
 import ./samples { Step, messages_of, scripted }
+import ./timeouts { TimeoutMs }
 
-fn outcomes_of(script: Str) -> List<Outcome> { match_messages(scripted(script)) }
+fn outcomes_of(script: Str, timeout_ms: TimeoutMs? = none) -> List<Outcome> {
+  messages = scripted(script)
+  match_messages(messages, timeouts.expiries(messages, timeout_ms))
+}
 
 expect outcomes_of("").is_empty()
 
@@ -29,14 +33,26 @@ test "timestamps don't decide what came first" {
   expect outcomes_of("<a@9 >a@1") == [:orphan, :opens]
 }
 
+test "a request that has timed out isn't answered, and makes no later one a reuse" {
+  expect outcomes_of(">a@0 >a@1001 <a@1002 <a@1003", 1) == [:opens, :opens, :answers(1), :orphan]
+}
+
+test "a request may time out behind an older one that's still open" {
+  expect outcomes_of(">a@5000 >a@0 >a@1500 <a@1500 <a@1500 <a@0", 1)
+    == [:opens, :reuses(0), :reuses(0), :answers(0), :answers(2), :orphan]
+}
+
 test "each message is judged by a search of all that came before it" (steps: List<Step>) {
-  outcomes = match_messages(messages_of(steps))
+  messages = messages_of(steps)
+  expiries = timeouts.expiries(messages, each(none, 20))
+  outcomes = match_messages(messages, expiries)
   expect outcomes.size == steps.size
 
   var is_open = List.filled(steps.size, false)
   for at, step in steps {
     var oldest: Size? = none
     for earlier in reverse 0..at {
+      if expiries[earlier] == at { is_open[earlier] = false }
       if is_open[earlier] and steps[earlier].id == step.id { oldest = earlier }
     }
 

@@ -9,7 +9,7 @@ fn rows_of(problems: [Problem]) -> List<List<Text>> {
 expect rows_of([]).size == 1
 
 test "the sheet has a row for each problem, with timestamps to the microsecond" {
-  rows = rows_of(reports.report_on(scripted(">a@1 <b@2 >a@3 <a@4")).problems)
+  rows = rows_of(reports.report_on(scripted(">a@1 <b@2 >a@3 <a@4"), none).problems)
   expect rows[1..].map(row => row.join("|")) == [
     "orphan_response|b|3|1970-01-01T00:00:00.000002Z||",
     "reused_id|a|4|1970-01-01T00:00:00.000003Z|2|1970-01-01T00:00:00.000001Z",

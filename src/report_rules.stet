@@ -6,20 +6,35 @@ spec fn Place.is_of(self, message: Message) -> Bool {
   @line == message.line and @timestamp == message.timestamp
 }
 
-// Whether `request` came before `message`, has its ID, and hadn't been answered when it arrived.
-spec fn Report.awaits(self, request: Message, message: Message) -> Bool {
+// Whether `message` is on a later line than `request`, and more than the timeout after it.
+spec fn Report.is_past_timeout(self, request: Message, message: Message) -> Bool {
+  request.line < message.line
+    and @timeout_ms is some(ms)
+    and message.timestamp.micros() > request.timestamp.micros() + ms * 1_000
+}
+
+spec fn Report.is_answered_before(self, request: Message, message: Message) -> Bool {
+  any pair in @pairs {
+    pair.request.line == request.line and pair.response.line < message.line
+  }
+}
+
+// Whether `request` came before `message`, has its ID, and is still open when that's matched. So it
+// hasn't been answered, and no line since, including that one, is past its timeout.
+spec fn Report.awaits(self, messages: [Message], request: Message, message: Message) -> Bool {
   request.direction is :request
     and request.transaction_id == message.transaction_id
     and request.line < message.line
-    and every pair in @pairs {
-      not (pair.request.line == request.line and pair.response.line < message.line)
+    and not @is_answered_before(request, message)
+    and every other in messages {
+      not (other.line <= message.line and @is_past_timeout(request, other))
     }
 }
 
 // Whether `request` is the oldest one that's open with the ID of `message`.
 spec fn Report.awaits_first(self, messages: [Message], request: Message, message: Message) -> Bool {
-  @awaits(request, message) and every other in messages {
-    if @awaits(other, message) { request.line <= other.line }
+  @awaits(messages, request, message) and every other in messages {
+    if @awaits(messages, other, message) { request.line <= other.line }
   }
 }
 
@@ -77,15 +92,33 @@ spec fn Report.flags_orphans(self, messages: [Message]) -> Bool {
   every message in messages {
     @flags(message, :orphan_response)
       == (message.direction is :response
-        and not any request in messages { @awaits(request, message) })
+        and not any request in messages { @awaits(messages, request, message) })
   }
 }
 
-// A request is flagged exactly when an earlier one with its ID is still unanswered.
+// A request is flagged exactly when an earlier one with its ID is still open.
 spec fn Report.flags_reused_ids(self, messages: [Message]) -> Bool {
   every message in messages {
     @flags(message, :reused_id)
-      == (message.direction is :request and any request in messages { @awaits(request, message) })
+      == (message.direction is :request
+        and any request in messages { @awaits(messages, request, message) })
+  }
+}
+
+// A request times out exactly when a later line is past its timeout, and it wasn't answered before
+// that line.
+spec fn Report.flags_timeouts(self, messages: [Message]) -> Bool {
+  every request in messages {
+    @flags(request, :timed_out)
+      == (request.direction is :request and any later in messages {
+        @is_past_timeout(request, later) and not @is_answered_before(request, later)
+      })
+  }
+}
+
+spec fn Report.has_no_pair_over_timeout(self) -> Bool {
+  every pair in @pairs {
+    if pair.latency_us is some(micros) and @timeout_ms is some(ms) { micros <= ms * 1_000 }
   }
 }
 
@@ -95,10 +128,10 @@ spec fn Report.flags(self, message: Message, kind: ProblemKind) -> Bool {
   }
 }
 
-// Each problem shows one of the trace's messages, once and in order. A reuse also shows the oldest
-// request that was open with its ID.
+// Each problem shows one of the trace's messages. A reuse also shows the oldest request that was
+// open with its ID.
 spec fn Report.flags_real_messages(self, messages: [Message]) -> Bool {
-  is_ascending(@problems.map(it => it.message.line)) and every problem in @problems {
+  every problem in @problems {
     any message in messages {
       problem.shows(message)
         and if problem.open_request is some(place) {
@@ -106,19 +139,34 @@ spec fn Report.flags_real_messages(self, messages: [Message]) -> Bool {
             place.is_of(request) and @awaits_first(messages, request, message)
           }
         } else {
-          problem.kind is :orphan_response
+          problem.kind is :orphan_response | :timed_out
         }
     }
   }
+}
+
+// The problems are in the order of their lines. Only a reuse that timed out is listed twice.
+spec fn Report.lists_problems_in_order(self) -> Bool {
+  every later in 0..@problems.size {
+    every earlier in 0..later { @problems[earlier].comes_before(@problems[later]) }
+  }
+}
+
+spec fn Problem.comes_before(self, other: Problem) -> Bool {
+  @message.line < other.message.line
+    or (@message.line == other.message.line and @kind is :reused_id and other.kind is :timed_out)
 }
 
 spec fn Problem.shows(self, message: Message) -> Bool {
   @message.is_of(message) and @transaction_id == message.transaction_id
 }
 
-// `unanswered` has just the requests that are in no pair, once each and in order.
+// `unanswered` has just the requests that are in no pair and didn't time out, once each and in
+// order.
 spec fn Report.lists_unanswered(self, messages: [Message]) -> Bool {
-  left = messages.filter(it => it.direction is :request and not @is_answered(it))
+  left = messages.filter(
+    it => it.direction is :request and not @is_answered(it) and not @flags(it, :timed_out)
+  )
   @unanswered.size == left.size and every i, request in left {
     @unanswered[i].request.is_of(request)
       and @unanswered[i].transaction_id == request.transaction_id
@@ -135,7 +183,8 @@ spec fn Report.marks_ambiguous_pairs(self, messages: [Message]) -> Bool {
     every request in messages {
       if pair.request.line == request.line {
         pair.ambiguous == any other in messages {
-          other.direction is :request and (@awaits(other, request) or @awaits(request, other))
+          other.direction is :request
+            and (@awaits(messages, other, request) or @awaits(messages, request, other))
         }
       }
     }
@@ -143,16 +192,23 @@ spec fn Report.marks_ambiguous_pairs(self, messages: [Message]) -> Bool {
 }
 
 // No message goes missing, and none is shown as two things that it can't both be. A response is
-// either paired or an orphan, and a request is either answered or listed as unanswered.
+// either paired or an orphan, and a request is exactly one of paired, timed out or unanswered.
 spec fn Report.accounts_for(self, messages: [Message]) -> Bool {
   every message in messages {
     match message.direction {
-      :request => @is_answered(message)
-        != any left in @unanswered { left.request.line == message.line }
+      :request => is_exactly_one(
+        @is_answered(message),
+        @flags(message, :timed_out),
+        any left in @unanswered { left.request.line == message.line },
+      )
       :response => @flags(message, :orphan_response)
         != any pair in @pairs { pair.response.line == message.line }
     }
   }
+}
+
+spec fn is_exactly_one(first: Bool, second: Bool, third: Bool) -> Bool {
+  if first { not second and not third } else { second != third }
 }
 
 spec fn is_ascending(lines: [Int]) -> Bool {

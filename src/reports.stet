@@ -1,6 +1,7 @@
 // A trace's match report, as the team sees it.
 import json { Json }
 import ./matching { Outcome }
+import ./timeouts { TimeoutMs }
 import ./traces { Message }
 
 part report_rules, proofs/reports
@@ -20,7 +21,7 @@ pub data Pair {
 
 pub Pair is Json { writes_null = true }
 
-pub type ProblemKind = orphan_response | reused_id
+pub type ProblemKind = orphan_response | reused_id | timed_out
 
 // For a reused ID, `open_request` is the oldest request that was still waiting.
 pub data Problem { kind: ProblemKind, transaction_id: Text, message: Place, open_request: Place? }
@@ -29,35 +30,41 @@ pub Problem is Json { writes_null = true }
 // A request that's still open when the trace ends.
 pub data Unanswered { transaction_id: Text, request: Place }
 
-// Each list is in the order of the trace, which for a pair goes by its response.
+// Each list is in the order of the trace, which for a pair goes by its response. A request that's
+// both a reuse and timed out has two problems, in that order.
 pub data Report {
+  timeout_ms: TimeoutMs?,
   pairs: List<Pair> = [],
   problems: List<Problem> = [],
   unanswered: List<Unanswered> = [],
 }
 
-pub fn report_on(messages: [Message]) -> Report {
+pub fn report_on(messages: [Message], timeout_ms: TimeoutMs?) -> Report {
   // A report names each message by its line.
   require every i in 1..messages.size { messages[i - 1].line < messages[i].line }
 
+  claim result.timeout_ms == timeout_ms
   claim result.matches_each_once()
   claim result.pairs_real_messages(messages)
   claim result.answers_oldest_request(messages)
   claim result.flags_orphans(messages)
   claim result.flags_reused_ids(messages)
+  claim result.flags_timeouts(messages)
   claim result.flags_real_messages(messages)
+  claim result.lists_problems_in_order()
   claim result.lists_unanswered(messages)
   claim result.marks_ambiguous_pairs(messages)
   claim result.accounts_for(messages)
+  claim result.has_no_pair_over_timeout()
 
-  outcomes = matching.match_messages(messages)
-  prove is_matched(messages, outcomes)
-  var report = Report {}
+  expiries = timeouts.expiries(messages, timeout_ms)
+  outcomes = matching.match_messages(messages, expiries)
+  prove is_matched(messages, expiries, outcomes)
+  var report = Report { timeout_ms }
   var is_answered = List.filled(messages.size, false)
   var shares_id = List.filled(messages.size, false)
   for at, message in messages {
     invariant lists_pairs(report.pairs, messages, outcomes, at)
-    invariant lists_problems(report.problems, messages, outcomes, at)
     invariant is_answered.size == messages.size and every request in 0..messages.size {
       is_answered[request] == report.is_answered(messages[request])
     }
@@ -65,35 +72,47 @@ pub fn report_on(messages: [Message]) -> Report {
     invariant marks_reuses(shares_id, outcomes, at)
 
     match outcomes[at] {
-      :opens => {}
+      :opens | :orphan => {}
       :reuses(oldest) => {
         // Any other open request with this ID was marked when it arrived.
         shares_id[oldest] = true
         shares_id[at] = true
-        report.problems.push(problem(:reused_id, message, place_of(messages[oldest])))
       }
       :answers(request) => {
         is_answered[request] = true
         report.pairs.push(pair(messages[request], message, shares_id[request]))
       }
-      :orphan => report.problems.push(problem(:orphan_response, message, none))
     }
   }
 
+  // A request is listed at its own line, so this has to know which ones are answered later.
   for at, message in messages {
+    invariant lists_problems(report.problems, messages, outcomes, at)
     invariant report.lists_unanswered(messages[..at])
 
+    match outcomes[at] {
+      :opens | :answers(_) => {}
+      :reuses(oldest) => {
+        report.problems.push(problem(:reused_id, message, place_of(messages[oldest])))
+      }
+      :orphan => report.problems.push(problem(:orphan_response, message, none))
+    }
+
     if message.direction is :response or is_answered[at] { continue }
-    report.unanswered.push(Unanswered {
-      transaction_id: message.transaction_id,
-      request: place_of(message),
-    })
+    if expiries[at] < messages.size {
+      report.problems.push(problem(:timed_out, message, none))
+    } else {
+      report.unanswered.push(Unanswered {
+        transaction_id: message.transaction_id,
+        request: place_of(message),
+      })
+    }
   }
 
-  proof pairs_keep_rules(report, messages, outcomes)
-  proof problems_keep_rules(report, messages, outcomes)
-  proof marks_keep_rule(report, messages, outcomes)
-  proof nothing_goes_missing(report, messages, outcomes)
+  proof pairs_keep_rules(report, messages, expiries, outcomes)
+  proof problems_keep_rules(report, messages, expiries, outcomes)
+  proof marks_keep_rule(report, messages, expiries, outcomes)
+  proof nothing_goes_missing(report, messages, expiries, outcomes)
   report
 }
 

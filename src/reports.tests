@@ -1,9 +1,9 @@
 import ./samples { SampleId, Step, messages_of, scripted }
 
-fn pairs_of(script: Str) -> List<Pair> { report_on(scripted(script)).pairs }
+fn pairs_of(script: Str) -> List<Pair> { report_on(scripted(script), none).pairs }
 
 test "a report has the pairs, the problems and the requests that were left open" {
-  report = report_on(scripted(">a@1000 >a@2000 <b@3000 <a@3250"))
+  report = report_on(scripted(">a@1000 >a@2000 <b@3000 <a@3250"), none)
   expect json.encode(report.page(1) else panic("there's always a first page"))
     == [
       `{"page":1,"pages":1,`,
@@ -33,7 +33,7 @@ test "a latency may span all the years that a timestamp can have" {
     9999-12-31T23:59:59.999999Z,response,7
     """)
 
-  report = report_on(messages)
+  report = report_on(messages, none)
   expect report.pairs[0].latency_us == 315_569_519_999_999_999
   expect json.encode(report.pairs).contains("9999-12-31T23:59:59.999999Z")
 }
@@ -43,10 +43,45 @@ test "pairs are ambiguous from a reuse until the ID is free again" {
     == [false, false, true, true, true, false]
 }
 
+fn problems_of(report: Report) -> List<Text> {
+  report.problems.map(it => "{it.kind} {it.message.line}")
+}
+
+test "a request that timed out is listed at its own line, after its reuse" {
+  report = report_on(scripted(">a@0 >a@600 <a@1300 >b@1400 >b@1500 >c@3000"), 1)
+  expect problems_of(report)
+    == ["timed_out 2", "reused_id 3", "timed_out 5", "reused_id 6", "timed_out 6"]
+  expect report.pairs is [Pair { latency_us: some(700), ambiguous: true, .. }]
+  expect report.unanswered.map(it => it.request.line) == [7]
+}
+
+test "a request stays closed when the clock goes back" {
+  report = report_on(scripted(">a@0 >b@1001 <a@5"), 1)
+  expect problems_of(report) == ["timed_out 2", "orphan_response 4"]
+}
+
+test "one timestamp far in the future times out just the requests that are open then" {
+  var messages = scripted(">a >b <b <c >b <b")
+  messages[3].timestamp += 24h * 365_000
+  report = report_on(messages, 86_400_000)
+  expect problems_of(report) == ["timed_out 2", "orphan_response 5"] and report.pairs.size == 2
+}
+
 // A slow, plain version, which keeps one list of the open requests.
-fn plain_report(messages: [Message]) -> Report {
-  var report = Report {}, open = List<Message>(), doubtful_lines = Set<Int>()
+fn plain_report(messages: [Message], timeout_ms: TimeoutMs?) -> Report {
+  var report = Report { timeout_ms }, open = List<Message>(), doubtful_lines = Set<Int>()
   for message in messages {
+    for request in copy open {
+      if message.timestamp - request.timestamp <= 1ms * (timeout_ms else break) { continue }
+      open.retain(it => it.line != request.line)
+      report.problems.push(Problem {
+        kind: :timed_out,
+        transaction_id: request.transaction_id,
+        message: Place { line: request.line, timestamp: request.timestamp },
+        open_request: none,
+      })
+    }
+
     transaction_id = message.transaction_id
     here = Place { line: message.line, timestamp: message.timestamp }
     rivals = open.filter(request => request.transaction_id == transaction_id)
@@ -82,6 +117,7 @@ fn plain_report(messages: [Message]) -> Report {
     }
   }
 
+  report.problems.sort_by(it => it.message.line)
   report.unanswered = open.map(it => Unanswered {
     transaction_id: it.transaction_id,
     request: Place { line: it.line, timestamp: it.timestamp },
@@ -90,22 +126,26 @@ fn plain_report(messages: [Message]) -> Report {
   report
 }
 
+// Generated steps are up to 65 ms apart, so these time out none of them, some, and most.
+fn each_timeout() -> TimeoutMs? { each(none, 30, 1) }
+
 test "the report agrees with a plain version" (steps: List<Step>) {
-  expect report_on(messages_of(steps)) == plain_report(messages_of(steps))
+  (messages, timeout_ms) = (messages_of(steps), each_timeout())
+  expect report_on(messages, timeout_ms) == plain_report(messages, timeout_ms)
 }
 
 test "no message is left out of the report, or accounted for twice" (steps: List<Step>) {
-  report = report_on(messages_of(steps))
+  report = report_on(messages_of(steps), each_timeout())
   lines = report.pairs.flat_map(pair => [pair.request.line, pair.response.line])
-    + report.problems.filter(it => it.kind is :orphan_response).map(it => it.message.line)
+    + report.problems.filter(it => it.kind is not :reused_id).map(it => it.message.line)
     + report.unanswered.map(it => it.request.line)
 
   expect lines.sorted() == messages_of(steps).map(message => message.line)
 }
 
 test "the pages add up to the whole report" (steps: List<Step>) {
-  (report, size) = (report_on(messages_of(steps)), each(1, 3))
-  var joined = Report {}, number = 1
+  (report, size) = (report_on(messages_of(steps), each_timeout()), each(1, 3))
+  var joined = Report { timeout_ms: report.timeout_ms }, number = 1
   while report.page(number, size) is some(page) {
     longest = max(page.pairs.size, max(page.problems.size, page.unanswered.size))
     expect longest <= size and (longest > 0 or steps.is_empty())
@@ -121,7 +161,7 @@ test "the pages add up to the whole report" (steps: List<Step>) {
 }
 
 test "every page has the whole report's totals, each from its own list" {
-  report = report_on(scripted("<c <c >a <a >b >b >b >b >b <b <b >b"))
+  report = report_on(scripted("<c <c >a <a >b >b >b >b >b <b <b >b"), none)
   page = report.page(each(1..=4), 2) else panic("seven problems fill four pages")
   expect page.totals == Totals { pairs: 3, orphan_responses: 2, reused_ids: 5, unanswered: 4 }
 }
@@ -143,5 +183,5 @@ test "the totals agree with a count of the open requests" (steps: List<Step>) {
   }
 
   totals.unanswered = open.values().sum()
-  expect report_on(messages_of(steps)).page(1, 2)?.totals == totals
+  expect report_on(messages_of(steps), none).page(1, 2)?.totals == totals
 }

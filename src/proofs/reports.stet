@@ -1,9 +1,9 @@
 // Why a report keeps its rules. The matcher's claims go by position, and the report's go by line.
 part of reports
 
-spec fn is_matched(messages: [Message], outcomes: [Outcome]) -> Bool {
+spec fn is_matched(messages: [Message], expiries: [Size], outcomes: [Outcome]) -> Bool {
   outcomes.size == messages.size
-    and every at in 0..messages.size { matching.is_right(messages, outcomes, at) }
+    and every at in 0..messages.size { matching.is_right(messages, expiries, outcomes, at) }
     and every j in 0..messages.size {
       every i in 0..j { messages[i].line < messages[j].line }
     }
@@ -31,27 +31,37 @@ spec fn lists_pairs(pairs: [Pair], messages: [Message], outcomes: [Outcome], end
     and is_ascending(pairs.map(it => it.response.line))
 }
 
-proof fn same_requests_await(report: Report, messages: [Message], outcomes: [Outcome]) {
-  require is_matched(messages, outcomes),
+proof fn same_requests_await(
+  report: Report,
+  messages: [Message],
+  expiries: [Size],
+  outcomes: [Outcome],
+) {
+  require is_matched(messages, expiries, outcomes),
     lists_pairs(report.pairs, messages, outcomes, messages.size)
 
   claim every request in 0..messages.size {
     every at in 0..messages.size {
-      report.awaits(messages[request], messages[at])
-        == matching.awaits(messages, outcomes, request, at)
+      report.awaits(messages, messages[request], messages[at])
+        == matching.awaits(messages, expiries, outcomes, request, at)
     }
   }
 }
 
-proof fn pairs_keep_rules(report: Report, messages: [Message], outcomes: [Outcome]) {
-  require is_matched(messages, outcomes),
+proof fn pairs_keep_rules(
+  report: Report,
+  messages: [Message],
+  expiries: [Size],
+  outcomes: [Outcome],
+) {
+  require is_matched(messages, expiries, outcomes),
     lists_pairs(report.pairs, messages, outcomes, messages.size)
 
   claim report.matches_each_once()
   claim report.pairs_real_messages(messages)
   claim report.answers_oldest_request(messages)
 
-  same_requests_await(report, messages, outcomes)
+  same_requests_await(report, messages, expiries, outcomes)
 }
 
 spec fn is_problem_at(problem: Problem, messages: [Message], outcomes: [Outcome], at: Int) -> Bool {
@@ -86,8 +96,13 @@ spec fn lists_problems(
     and is_ascending(problems.map(it => it.message.line))
 }
 
-proof fn problems_keep_rules(report: Report, messages: [Message], outcomes: [Outcome]) {
-  require is_matched(messages, outcomes),
+proof fn problems_keep_rules(
+  report: Report,
+  messages: [Message],
+  expiries: [Size],
+  outcomes: [Outcome],
+) {
+  require is_matched(messages, expiries, outcomes),
     lists_pairs(report.pairs, messages, outcomes, messages.size)
   require lists_problems(report.problems, messages, outcomes, messages.size)
 
@@ -95,7 +110,7 @@ proof fn problems_keep_rules(report: Report, messages: [Message], outcomes: [Out
   claim report.flags_reused_ids(messages)
   claim report.flags_real_messages(messages)
 
-  same_requests_await(report, messages, outcomes)
+  same_requests_await(report, messages, expiries, outcomes)
 }
 
 // Whether, before position `end`, the message at `request` reused an ID or had its own reused.
@@ -109,17 +124,27 @@ spec fn marks_reuses(marks: [Bool], outcomes: [Outcome], end: Int) -> Bool {
   marks.size == outcomes.size and every at, mark in marks { mark == is_in_reuse(outcomes, at, end) }
 }
 
-proof fn marks_keep_rule(report: Report, messages: [Message], outcomes: [Outcome]) {
-  require is_matched(messages, outcomes),
+proof fn marks_keep_rule(
+  report: Report,
+  messages: [Message],
+  expiries: [Size],
+  outcomes: [Outcome],
+) {
+  require is_matched(messages, expiries, outcomes),
     lists_pairs(report.pairs, messages, outcomes, messages.size)
 
   claim report.marks_ambiguous_pairs(messages)
 
-  same_requests_await(report, messages, outcomes)
+  same_requests_await(report, messages, expiries, outcomes)
 }
 
-proof fn nothing_goes_missing(report: Report, messages: [Message], outcomes: [Outcome]) {
-  require is_matched(messages, outcomes),
+proof fn nothing_goes_missing(
+  report: Report,
+  messages: [Message],
+  expiries: [Size],
+  outcomes: [Outcome],
+) {
+  require is_matched(messages, expiries, outcomes),
     lists_pairs(report.pairs, messages, outcomes, messages.size)
   require lists_problems(report.problems, messages, outcomes, messages.size)
   require report.lists_unanswered(messages)
