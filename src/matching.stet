@@ -2,8 +2,9 @@
 import ./traces { Message }
 
 // What a message turned out to be. `reuses` and `answers` hold a position in the trace, which is
-// that of the oldest open request with the message's ID.
-pub type Outcome = opens | reuses(Size) | answers(Size) | orphan
+// that of the oldest open request with the message's ID. A `late` response is an orphan too, and
+// holds the position of the request that it came too late for.
+pub type Outcome = opens | reuses(Size) | answers(Size) | orphan | late(Size)
 
 // Whether the message at `request` is a request that came before position `at`, and that nothing
 // before that position has answered.
@@ -30,17 +31,32 @@ pub spec fn awaits(
     and messages[request].transaction_id == messages[at].transaction_id
 }
 
+// Whether the message at `request` is a request, and the last one before position `at` with `id`.
+pub spec fn is_last_request(messages: [Message], id: Str, request: Int, at: Int) -> Bool {
+  0 <= request < at <= messages.size
+    and messages[request].direction is :request
+    and messages[request].transaction_id == id
+    and every i in request + 1..at { messages[i].transaction_id != id }
+}
+
 // Whether the message at `at` has the outcome that the rules give it.
 pub spec fn is_right(messages: [Message], expiries: [Size], outcomes: [Outcome], at: Int) -> Bool {
   0 <= at < messages.size
     and at < outcomes.size
     and (outcomes[at] is :opens | :reuses(_)) == (messages[at].direction is :request)
     and match outcomes[at] {
-      :opens | :orphan => every request in 0..at {
+      :opens | :orphan | :late(_) => every request in 0..at {
         not awaits(messages, expiries, outcomes, request, at)
       }
       :reuses(oldest) | :answers(oldest) => awaits(messages, expiries, outcomes, oldest, at)
         and every request in 0..oldest { not awaits(messages, expiries, outcomes, request, at) }
+    }
+    and match outcomes[at] {
+      :late(request) => is_last_request(messages, messages[at].transaction_id, request, at)
+      :orphan => every request in 0..at {
+        not is_last_request(messages, messages[at].transaction_id, request, at)
+      }
+      :opens | :reuses(_) | :answers(_) => true
     }
 }
 
@@ -84,17 +100,29 @@ pub fn match_messages(messages: [Message], expiries: [Size]) -> List<Outcome> {
       }
     }
 
+    invariant every id: Text {
+      every request: Int {
+        (queues.get(id) is some(queue) and queue.last_request is some(last) and last == request)
+          == is_last_request(messages, id, request, at)
+      }
+    }
+
     edit queue = queues.get_or_insert(message.transaction_id, Queue {})
     queue.drop_expired(expiries, at)
     match message.direction {
       :request => {
         outcomes.push(if queue.oldest() is some(request) { :reuses(request) } else { :opens })
         queue.add(at)
+        queue.last_request = at
       }
       :response => {
-        outcomes.push(
-          if queue.take_oldest() is some(request) { :answers(request) } else { :orphan }
-        )
+        outcomes.push(match (queue.take_oldest(), queue.last_request) {
+          (some(request), _) => :answers(request)
+          (none, some(request)) => :late(request)
+          (none, none) => :orphan
+        })
+
+        queue.last_request = none
       }
     }
   }
@@ -104,7 +132,8 @@ pub fn match_messages(messages: [Message], expiries: [Size]) -> List<Outcome> {
 
 // The positions of the requests with one ID. The first `closed` are answered or timed out. The
 // rest are open, or have timed out behind an older one and are dropped when they reach the front.
-type Queue { requests: List<Size> = [], closed: Size = 0 }
+// `last_request` is the ID's latest message, if that's a request.
+type Queue { requests: List<Size> = [], closed: Size = 0, last_request: Size? = none }
   claim @closed <= @requests.size
   claim every i in @closed..@requests.size {
     every j in @closed..i { @requests[j] < @requests[i] }

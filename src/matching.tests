@@ -42,6 +42,11 @@ test "a request may time out behind an older one that's still open" {
     == [:opens, :reuses(0), :reuses(0), :answers(0), :answers(2), :orphan]
 }
 
+test "an orphan is late only if the previous message with its ID is a request" {
+  expect outcomes_of(">a@0 >a@1 >b@2000 <a@2000 <a@2000", 1)
+    == [:opens, :reuses(0), :opens, :late(1), :orphan]
+}
+
 test "each message is judged by a search of all that came before it" (steps: List<Step>) {
   messages = messages_of(steps)
   expiries = timeouts.expiries(messages, each(none, 20))
@@ -60,7 +65,14 @@ test "each message is judged by a search of all that came before it" (steps: Lis
     match (step.direction, oldest) {
       (:request, none) => expect outcomes[at] == :opens
       (:request, some(request)) => expect outcomes[at] == :reuses(request)
-      (:response, none) => expect outcomes[at] == :orphan
+      (:response, none) => {
+        previous = steps[..at].find_last_where(it => it.id == step.id)
+        if previous is some(request) and steps[request].direction is :request {
+          expect outcomes[at] == :late(request)
+        } else {
+          expect outcomes[at] == :orphan
+        }
+      }
       (:response, some(request)) => {
         expect outcomes[at] == :answers(request)
         is_open[request] = false

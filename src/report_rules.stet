@@ -116,6 +116,32 @@ spec fn Report.flags_timeouts(self, messages: [Message]) -> Bool {
   }
 }
 
+// A problem has a `late_for` exactly when it's an orphan and the previous message with its ID is a
+// request. It shows that request, which has timed out.
+spec fn Report.marks_late_responses(self, messages: [Message]) -> Bool {
+  every problem in @problems {
+    if problem.late_for is some(place) {
+      any request in messages {
+        place.is_of(request)
+          and problem.is_late_for(messages, request)
+          and @flags(request, :timed_out)
+      }
+    } else {
+      not any request in messages { problem.is_late_for(messages, request) }
+    }
+  }
+}
+
+spec fn Problem.is_late_for(self, messages: [Message], request: Message) -> Bool {
+  @kind is :orphan_response
+    and request.direction is :request
+    and request.transaction_id == @transaction_id
+    and request.line < @message.line
+    and every other in messages {
+      not (other.transaction_id == @transaction_id and request.line < other.line < @message.line)
+    }
+}
+
 spec fn Report.has_no_pair_over_timeout(self) -> Bool {
   every pair in @pairs {
     if pair.latency_us is some(micros) and @timeout_ms is some(ms) { micros <= ms * 1_000 }

@@ -23,8 +23,16 @@ pub Pair is Json { writes_null = true }
 
 pub type ProblemKind = orphan_response | reused_id | timed_out
 
-// For a reused ID, `open_request` is the oldest request that was still waiting.
-pub data Problem { kind: ProblemKind, transaction_id: Text, message: Place, open_request: Place? }
+// For a reused ID, `open_request` is the oldest request that was still waiting. For an orphan,
+// `late_for` is the previous message with its ID, if that's a request.
+pub data Problem {
+  kind: ProblemKind,
+  transaction_id: Text,
+  message: Place,
+  open_request: Place? = none,
+  late_for: Place? = none,
+}
+
 pub Problem is Json { writes_null = true }
 
 // A request that's still open when the trace ends.
@@ -50,6 +58,7 @@ pub fn report_on(messages: [Message], timeout_ms: TimeoutMs?) -> Report {
   claim result.flags_orphans(messages)
   claim result.flags_reused_ids(messages)
   claim result.flags_timeouts(messages)
+  claim result.marks_late_responses(messages)
   claim result.flags_real_messages(messages)
   claim result.lists_problems_in_order()
   claim result.lists_unanswered(messages)
@@ -72,7 +81,7 @@ pub fn report_on(messages: [Message], timeout_ms: TimeoutMs?) -> Report {
     invariant marks_reuses(shares_id, outcomes, at)
 
     match outcomes[at] {
-      :opens | :orphan => {}
+      :opens | :orphan | :late(_) => {}
       :reuses(oldest) => {
         // Any other open request with this ID was marked when it arrived.
         shares_id[oldest] = true
@@ -93,14 +102,19 @@ pub fn report_on(messages: [Message], timeout_ms: TimeoutMs?) -> Report {
     match outcomes[at] {
       :opens | :answers(_) => {}
       :reuses(oldest) => {
-        report.problems.push(problem(:reused_id, message, place_of(messages[oldest])))
+        report.problems.push(problem(:reused_id, message, open_request: place_of(messages[oldest])))
       }
-      :orphan => report.problems.push(problem(:orphan_response, message, none))
+      :orphan => report.problems.push(problem(:orphan_response, message))
+      :late(request) => {
+        report.problems.push(
+          problem(:orphan_response, message, late_for: place_of(messages[request]))
+        )
+      }
     }
 
     if message.direction is :response or is_answered[at] { continue }
     if expiries[at] < messages.size {
-      report.problems.push(problem(:timed_out, message, none))
+      report.problems.push(problem(:timed_out, message))
     } else {
       report.unanswered.push(Unanswered {
         transaction_id: message.transaction_id,
@@ -133,8 +147,19 @@ fn pair(request: Message, response: Message, ambiguous: Bool) -> Pair {
   }
 }
 
-fn problem(kind: ProblemKind, message: Message, open_request: Place?) -> Problem {
-  Problem { kind, transaction_id: message.transaction_id, message: place_of(message), open_request }
+fn problem(
+  kind: ProblemKind,
+  message: Message,
+  open_request: Place? = none,
+  late_for: Place? = none,
+) -> Problem {
+  Problem {
+    kind,
+    transaction_id: message.transaction_id,
+    message: place_of(message),
+    open_request,
+    late_for,
+  }
 }
 
 fn place_of(message: Message) -> Place {

@@ -14,9 +14,10 @@ test "a report has the pairs, the problems and the requests that were left open"
       `"latency_us":2250,"ambiguous":true}],`,
       `"problems":[{"kind":"reused_id","transaction_id":"a",`,
       `"message":{"line":3,"timestamp":"1970-01-01T00:00:00.002Z"},`,
-      `"open_request":{"line":2,"timestamp":"1970-01-01T00:00:00.001Z"}},`,
+      `"open_request":{"line":2,"timestamp":"1970-01-01T00:00:00.001Z"},"late_for":null},`,
       `{"kind":"orphan_response","transaction_id":"b",`,
-      `"message":{"line":4,"timestamp":"1970-01-01T00:00:00.003Z"},"open_request":null}],`,
+      `"message":{"line":4,"timestamp":"1970-01-01T00:00:00.003Z"},"open_request":null,`,
+      `"late_for":null}],`,
       `"unanswered":[{"transaction_id":"a",`,
       `"request":{"line":3,"timestamp":"1970-01-01T00:00:00.002Z"}}]}`,
     ].join("")
@@ -58,6 +59,14 @@ test "a request that timed out is listed at its own line, after its reuse" {
 test "a request stays closed when the clock goes back" {
   report = report_on(scripted(">a@0 >b@1001 <a@5"), 1)
   expect problems_of(report) == ["timed_out 2", "orphan_response 4"]
+  expect report.problems[1].late_for == report.problems[0].message
+}
+
+test "a late response after its ID's next request is taken for that request's" {
+  report = report_on(scripted(">a@0 >a@2000 <a@2001 <a@2500"), 1)
+  expect report.pairs is [Pair { latency_us: some(1), ambiguous: false, .. }]
+  expect problems_of(report) == ["timed_out 2", "orphan_response 5"]
+  expect report.problems[1].late_for is none
 }
 
 test "one timestamp far in the future times out just the requests that are open then" {
@@ -78,7 +87,6 @@ fn plain_report(messages: [Message], timeout_ms: TimeoutMs?) -> Report {
         kind: :timed_out,
         transaction_id: request.transaction_id,
         message: Place { line: request.line, timestamp: request.timestamp },
-        open_request: none,
       })
     }
 
@@ -108,12 +116,14 @@ fn plain_report(messages: [Message], timeout_ms: TimeoutMs?) -> Report {
         ambiguous: doubtful_lines.has(request.line),
       })
     } else {
-      report.problems.push(Problem {
-        kind: :orphan_response,
-        transaction_id,
-        message: here,
-        open_request: none,
-      })
+      var orphan = Problem { kind: :orphan_response, transaction_id, message: here }
+      previous =
+        messages.last_where(it => it.line < here.line and it.transaction_id == transaction_id)
+      if previous is some(it) and it.direction is :request {
+        orphan.late_for = Place { line: it.line, timestamp: it.timestamp }
+      }
+
+      report.problems.push(orphan)
     }
   }
 

@@ -72,7 +72,7 @@ spec fn is_problem_at(problem: Problem, messages: [Message], outcomes: [Outcome]
         and oldest < at
         and problem.open_request is some(place)
         and place.is_of(messages[oldest])
-      :orphan => problem.kind is :orphan_response and problem.open_request is none
+      :orphan | :late(_) => problem.kind is :orphan_response and problem.open_request is none
       :opens | :answers(_) => false
     }
 }
@@ -89,7 +89,7 @@ spec fn lists_problems(
       any at in 0..end { is_problem_at(problem, messages, outcomes, at) }
     }
     and every at in 0..end {
-      if outcomes[at] is :reuses(_) | :orphan {
+      if outcomes[at] is :reuses(_) | :orphan | :late(_) {
         any problem in problems { is_problem_at(problem, messages, outcomes, at) }
       }
     }
