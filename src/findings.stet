@@ -48,7 +48,7 @@ fn latency_summary(
   id: Str,
   name: TraceName,
 ) -> latency.Summary {
-  cached_view(caller, request, id, name, "latency", report => latency.summarize(report.pairs))
+  cached_view(caller, request, id, name, "latency", report => latency.summarize(report))
 }
 
 fn download_problems(
@@ -60,7 +60,7 @@ fn download_problems(
   messages =
     database.read(request, state => access.viewer_for(state, caller, id).messages(state, name))
   request.compute(() => {
-    sheet = problem_sheet.sheet_of(reports.report_on(messages, none).problems)
+    sheet = problem_sheet.sheet_of(reports.report_on(messages, none))
     sheets.download("{name.trim_suffix(".csv")}-problems.csv", sheet)
   })
 }

@@ -1,6 +1,7 @@
 // Sums up the latencies of a trace's pairs.
 import json { Json }
-import ./reports { Pair }
+import ./reports { Report }
+import ./timeouts { TimeoutMs }
 
 // The mean is rounded down. A percentile is by nearest rank, so it's a latency that was observed.
 pub data Figures {
@@ -13,28 +14,40 @@ pub data Figures {
   max_us: Int,
 }
 
-// `all` and `unambiguous` are none if no such pair has a latency.
-pub data Summary { all: Figures?, unambiguous: Figures?, pairs_without_latency: Int }
+// `all` and `unambiguous` are none if no such pair has a latency. `timed_out` counts the requests
+// that the timeout keeps out of the figures.
+pub data Summary {
+  all: Figures?,
+  unambiguous: Figures?,
+  pairs_without_latency: Int,
+  timeout_ms: TimeoutMs?,
+  timed_out: Int,
+}
+
 pub Summary is Json { writes_null = true }
 
-pub fn summarize(pairs: [Pair]) -> Summary {
-  claim describes(result.all, pairs.filter_map(pair => pair.latency_us))
-  claim describes(result.unambiguous, pairs.filter_map(pair => if not pair.ambiguous {
+pub fn summarize(report: Report) -> Summary {
+  claim describes(result.all, report.pairs.filter_map(pair => pair.latency_us))
+  claim describes(result.unambiguous, report.pairs.filter_map(pair => if not pair.ambiguous {
     pair.latency_us
   } else {
     none
   }))
 
-  claim result.pairs_without_latency + (result.all?.pairs else 0) == pairs.size
+  claim result.pairs_without_latency + (result.all?.pairs else 0) == report.pairs.size
+  claim result.timeout_ms == report.timeout_ms
+  claim result.timed_out == report.problems.count(it => it.kind is :timed_out)
 
   Summary {
-    all: figures(pairs.filter_map(pair => pair.latency_us)),
-    unambiguous: figures(pairs.filter_map(pair => if pair.ambiguous {
+    all: figures(report.pairs.filter_map(pair => pair.latency_us)),
+    unambiguous: figures(report.pairs.filter_map(pair => if pair.ambiguous {
       none
     } else {
       pair.latency_us
     })),
-    pairs_without_latency: pairs.count(pair => pair.latency_us is none),
+    pairs_without_latency: report.pairs.count(pair => pair.latency_us is none),
+    timeout_ms: report.timeout_ms,
+    timed_out: report.problems.count(it => it.kind is :timed_out),
   }
 }
 

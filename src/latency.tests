@@ -1,10 +1,10 @@
 import ./samples { scripted }
 
-fn summary_of(script: Str) -> Summary { summarize(reports.report_on(scripted(script), none).pairs) }
+fn summary_of(script: Str) -> Summary { summarize(reports.report_on(scripted(script), none)) }
 
 test "a trace with no pairs has no figures" {
   expect json.encode(summary_of(each("", "<a >a")))
-    == `{"all":null,"unambiguous":null,"pairs_without_latency":0}`
+    == `{"all":null,"unambiguous":null,"pairs_without_latency":0,"timeout_ms":null,"timed_out":0}`
 }
 
 test "the figures of 200 latencies" {
@@ -23,6 +23,13 @@ test "a lost response doesn't spoil the unambiguous figures" {
   summary = summary_of(">a@0 >b@10 <b@30 >a@5000 <a@5020")
   expect summary.all is some(Figures { pairs: 2, min_us: 20, max_us: 5020, .. })
   expect summary.unambiguous is some(Figures { pairs: 1, min_us: 20, max_us: 20, .. })
+}
+
+test "with a timeout, a lost response spoils no figure, and is counted" {
+  summary = summarize(reports.report_on(scripted(">a@0 >b@10 <b@30 >a@5000 <a@5020 >c@5030"), 2))
+  expect summary.all is some(Figures { pairs: 2, max_us: 20, .. })
+  expect summary.unambiguous == summary.all
+  expect summary.timeout_ms == 2 and summary.timed_out == 1
 }
 
 test "a pair whose clock went back is counted apart" {

@@ -254,9 +254,10 @@ test "a trace's problems are downloaded as a sheet" with scenarios {
     expect sheet.header("content-disposition").contains("site4-problems.csv")
     expect sheet.body
       == "\u{feff}"
-        + "problem,transaction_id,line,timestamp,open_request_line,open_request_timestamp\r\n"
-        + "reused_id,17,5,2027-01-07T08:00:00.030Z,2,2027-01-07T08:00:00.000Z\r\n"
-        + "orphan_response,99,7,2027-01-07T08:00:00.050Z,,\r\n"
+        + "problem,transaction_id,line,timestamp,open_request_line,open_request_timestamp,"
+        + "late_for_line,late_for_timestamp,timeout_ms\r\n"
+        + "reused_id,17,5,2027-01-07T08:00:00.030Z,2,2027-01-07T08:00:00.000Z,,,\r\n"
+        + "orphan_response,99,7,2027-01-07T08:00:00.050Z,,,,,\r\n"
   })
 }
 

@@ -1,18 +1,26 @@
-import ./reports { Place }
+import ./reports { Place, Problem }
 import ./samples { scripted }
 
-fn rows_of(problems: [Problem]) -> List<List<Text>> {
-  var sheet = sheet_of(problems)
+fn rows_of(report: Report) -> List<List<Text>> {
+  var sheet = sheet_of(report)
   csv.rows(sheet.take_text(), ',')
 }
 
-expect rows_of([]).size == 1
+expect rows_of(Report { timeout_ms: none }).size == 1
 
 test "the sheet has a row for each problem, with timestamps to the microsecond" {
-  rows = rows_of(reports.report_on(scripted(">a@1 <b@2 >a@3 <a@4"), none).problems)
+  rows = rows_of(reports.report_on(scripted(">a@1 <b@2 >a@3 <a@4"), none))
   expect rows[1..].map(row => row.join("|")) == [
-    "orphan_response|b|3|1970-01-01T00:00:00.000002Z||",
-    "reused_id|a|4|1970-01-01T00:00:00.000003Z|2|1970-01-01T00:00:00.000001Z",
+    "orphan_response|b|3|1970-01-01T00:00:00.000002Z|||||",
+    "reused_id|a|4|1970-01-01T00:00:00.000003Z|2|1970-01-01T00:00:00.000001Z|||",
+  ]
+}
+
+test "each row shows the timeout, and a late response shows its request" {
+  rows = rows_of(reports.report_on(scripted(">a@1 <a@2002"), 2))
+  expect rows[1..].map(row => row.join("|")) == [
+    "timed_out|a|2|1970-01-01T00:00:00.000001Z|||||2",
+    "orphan_response|a|3|1970-01-01T00:00:00.002002Z|||2|1970-01-01T00:00:00.000001Z|2",
   ]
 }
 
@@ -21,5 +29,5 @@ test "a spreadsheet can't run an ID or change it" {
     each(("17", "17"), ("007", "'007"), ("1E5", "'1E5"), ("=cmd()", "'=cmd()"), ("a,b", "a,b"))
   message = Place { line: 2, timestamp: Moment.epoch() }
   problem = Problem { kind: :orphan_response, transaction_id: id, message, open_request: none }
-  expect rows_of([problem])[1][1] == cell
+  expect rows_of(Report { timeout_ms: none, problems: [problem] })[1][1] == cell
 }

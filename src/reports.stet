@@ -169,19 +169,29 @@ fn place_of(message: Message) -> Place {
 const page_size = 5_000
 
 pub type PageNumber = Int where it >= 1
-pub data Totals { pairs: Size, orphan_responses: Int, reused_ids: Int, unanswered: Size }
+
+// `orphan_responses` includes the `late_responses`.
+pub data Totals {
+  pairs: Size,
+  orphan_responses: Int,
+  reused_ids: Int,
+  unanswered: Size,
+  timed_out: Int,
+  late_responses: Int,
+}
 
 // Part of each of a report's lists. `totals` counts the whole report.
 pub data Page {
   page: Int,
   pages: Int,
+  timeout_ms: TimeoutMs?,
   totals: Totals,
   pairs: List<Pair>,
   problems: List<Problem>,
   unanswered: List<Unanswered>,
 }
 
-pub Page is Json
+pub Page is Json { writes_null = true }
 
 // Returns none past the last page. An empty report has one page.
 pub fn Report.page(self, number: PageNumber, size: Int = page_size) -> Page? {
@@ -198,6 +208,9 @@ pub fn Report.page(self, number: PageNumber, size: Int = page_size) -> Page? {
       and page.totals.orphan_responses == @problems.count(it => it.kind is :orphan_response)
       and page.totals.reused_ids == @problems.count(it => it.kind is :reused_id)
       and page.totals.unanswered == @unanswered.size
+      and page.totals.timed_out == @problems.count(it => it.kind is :timed_out)
+      and page.totals.late_responses == @problems.count(it => it.late_for is not none)
+      and page.timeout_ms == @timeout_ms
   }
 
   claim if result is some(page) {
@@ -214,11 +227,14 @@ pub fn Report.page(self, number: PageNumber, size: Int = page_size) -> Page? {
   Page {
     page: number,
     pages,
+    timeout_ms: @timeout_ms,
     totals: Totals {
       pairs: @pairs.size,
       orphan_responses: @problems.count(it => it.kind is :orphan_response),
       reused_ids: @problems.count(it => it.kind is :reused_id),
       unanswered: @unanswered.size,
+      timed_out: @problems.count(it => it.kind is :timed_out),
+      late_responses: @problems.count(it => it.late_for is not none),
     },
     pairs: part_of(@pairs, skipped, size),
     problems: part_of(@problems, skipped, size),

@@ -6,8 +6,9 @@ test "a report has the pairs, the problems and the requests that were left open"
   report = report_on(scripted(">a@1000 >a@2000 <b@3000 <a@3250"), none)
   expect json.encode(report.page(1) else panic("there's always a first page"))
     == [
-      `{"page":1,"pages":1,`,
-      `"totals":{"pairs":1,"orphan_responses":1,"reused_ids":1,"unanswered":1},`,
+      `{"page":1,"pages":1,"timeout_ms":null,`,
+      `"totals":{"pairs":1,"orphan_responses":1,"reused_ids":1,"unanswered":1,`,
+      `"timed_out":0,"late_responses":0},`,
       `"pairs":[{"transaction_id":"a",`,
       `"request":{"line":2,"timestamp":"1970-01-01T00:00:00.001Z"},`,
       `"response":{"line":5,"timestamp":"1970-01-01T00:00:00.003250Z"},`,
@@ -173,11 +174,40 @@ test "the pages add up to the whole report" (steps: List<Step>) {
 test "every page has the whole report's totals, each from its own list" {
   report = report_on(scripted("<c <c >a <a >b >b >b >b >b <b <b >b"), none)
   page = report.page(each(1..=4), 2) else panic("seven problems fill four pages")
-  expect page.totals == Totals { pairs: 3, orphan_responses: 2, reused_ids: 5, unanswered: 4 }
+  expect page.totals == Totals {
+    pairs: 3,
+    orphan_responses: 2,
+    reused_ids: 5,
+    unanswered: 4,
+    timed_out: 0,
+    late_responses: 0,
+  }
+}
+
+test "every page shows the timeout, and counts a late response as an orphan too" {
+  report = report_on(scripted(">a >b >b >c <a@1001 <a@1001 <b@1001 >c@1001"), 1)
+  page = report.page(each(1..=4), 2) else panic("eight problems fill four pages")
+  expect page.timeout_ms == 1
+  expect page.totals == Totals {
+    pairs: 0,
+    orphan_responses: 3,
+    reused_ids: 1,
+    unanswered: 1,
+    timed_out: 4,
+    late_responses: 2,
+  }
 }
 
 test "the totals agree with a count of the open requests" (steps: List<Step>) {
-  var totals = Totals { pairs: 0, orphan_responses: 0, reused_ids: 0, unanswered: 0 }
+  var totals = Totals {
+    pairs: 0,
+    orphan_responses: 0,
+    reused_ids: 0,
+    unanswered: 0,
+    timed_out: 0,
+    late_responses: 0,
+  }
+
   var open = Map<SampleId, Size>()
   for step in steps {
     edit waiting = open.get_or_insert(step.id, 0)
