@@ -1,5 +1,5 @@
 // Who may do what. Everyone on an investigation's team may work with its traces, and only its lead
-// may change the team or delete it.
+// may change its team or its timeout, or delete it.
 import error
 import server/http
 import server/private_rows { Private, Reader }

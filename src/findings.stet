@@ -12,6 +12,7 @@ import ./latency
 import ./problem_sheet
 import ./reports { PageNumber, Report }
 import ./state { database, TraceName }
+import ./timeouts { TimeoutMs }
 
 pub fn add_routes(edit router: http.Router<Text>) {
   // The largest trace takes about the usual limit of 250 ms. `Options.slow` isn't enough, since it
@@ -57,17 +58,20 @@ fn download_problems(
   id: Str,
   name: TraceName,
 ) -> Response {
-  messages =
-    database.read(request, state => access.viewer_for(state, caller, id).messages(state, name))
+  (messages, timeout_ms) = database.read(request, state => {
+    viewer = access.viewer_for(state, caller, id)
+    (viewer.messages(state, name), viewer.investigation.timeout_ms)
+  })
+
   request.compute(() => {
-    sheet = problem_sheet.sheet_of(reports.report_on(messages, none))
+    sheet = problem_sheet.sheet_of(reports.report_on(messages, timeout_ms))
     sheets.download("{name.trim_suffix(".csv")}-problems.csv", sheet)
   })
 }
 
-// A cache entry's key. A trace that changes has a new version, so its old entries are never asked
-// for again, and nothing has to remove them.
-data CacheKey is Json { version: Text, view: Text }
+// A cache entry's key. A trace that changes has a new version, and another timeout makes another
+// key, so no entry goes stale, and nothing has to remove them.
+data CacheKey is Json { version: Text, timeout_ms: TimeoutMs?, view: Text }
 
 // Returns what `make_view` makes of the trace's report. That's cached under the name `view`, which
 // has to tell it from every other view of the same report.
@@ -86,17 +90,18 @@ fn cached_view<T: Json + Copy + Owned>(
   snapshot = database.state()
 
   // Access is checked on every request, before the cache is asked.
-  version = store.read_state(copy snapshot, state => {
-    access.viewer_for(state, caller, id).trace(state, name).version
+  (version, timeout_ms) = store.read_state(copy snapshot, state => {
+    viewer = access.viewer_for(state, caller, id)
+    (viewer.trace(state, name).version, viewer.investigation.timeout_ms)
   })
 
-  key = CacheKey { version, view }
+  key = CacheKey { version, timeout_ms, view }
   cached.any_answer("report_views", forever, key, () => {
     messages = store.read_state(copy snapshot, state => {
       access.viewer_for(state, caller, id).messages(state, name)
     })
 
     logging.info("match trace", [("messages", "{messages.size}")])
-    request.compute(() => make_view(reports.report_on(messages, none)))
+    request.compute(() => make_view(reports.report_on(messages, timeout_ms)))
   })
 }

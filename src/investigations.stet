@@ -1,10 +1,11 @@
-// The routes for investigations and their teams.
+// The routes for investigations, their teams and their timeouts.
 import error
 import json { Json }
 import server/http { Created, Reply, Request, Response, SignedIn }
 import server/verbs { Verbs }
 import ./access
 import ./state { database, Title }
+import ./timeouts { TimeoutMs }
 
 pub fn add_routes(edit router: http.Router<Text>) {
   router.write("POST /investigations", start)
@@ -13,6 +14,8 @@ pub fn add_routes(edit router: http.Router<Text>) {
   router.write("DELETE /investigations/:id", delete)
   router.write("PUT /investigations/:id/team/:member", add_teammate)
   router.write("DELETE /investigations/:id/team/:member", remove_teammate)
+  router.write("PUT /investigations/:id/timeout", set_timeout)
+  router.write("DELETE /investigations/:id/timeout", remove_timeout)
 }
 
 data NewInvestigation is Json { title: Title }
@@ -41,7 +44,8 @@ fn list(caller: SignedIn<Text>, request: Request, wanted: Wanted) -> Listing {
 
 type Role = lead | teammate
 data Person { name: Text, role: Role }
-data Details is Json { id: Text, title: Text, team: List<Person> }
+data Details { id: Text, title: Text, team: List<Person>, timeout_ms: TimeoutMs? }
+Details is Json { writes_null = true }
 
 fn show(caller: SignedIn<Text>, request: Request, id: Str) -> Details {
   investigation =
@@ -54,7 +58,7 @@ fn show(caller: SignedIn<Text>, request: Request, id: Str) -> Details {
     role: if member == investigation.lead { :lead } else { :teammate },
   })
 
-  Details { id, title: investigation.title, team }
+  Details { id, title: investigation.title, team, timeout_ms: investigation.timeout_ms }
 }
 
 fn delete(caller: SignedIn<Text>, request: Request, id: Str) -> Response {
@@ -82,6 +86,30 @@ fn remove_teammate(caller: SignedIn<Text>, request: Request, id: Str, member: St
 
     viewer.permit_removal_of(leaver)
     state.remove_teammate(id, leaver)
+    http.empty(204)
+  })
+}
+
+data NewTimeout is Json { timeout_ms: TimeoutMs }
+
+// Anyone but the lead is refused before the body is read.
+fn set_timeout(
+  caller: SignedIn<Text>,
+  request: Request,
+  id: Str,
+  new: http.Later<NewTimeout>,
+) -> Response {
+  database.write(request, caller, (state, tx) => {
+    access.writer_for(state, tx, id).require_lead()
+    state.set_timeout(id, new.read().timeout_ms)
+    http.empty(204)
+  })
+}
+
+fn remove_timeout(caller: SignedIn<Text>, request: Request, id: Str) -> Response {
+  database.write(request, caller, (state, tx) => {
+    access.writer_for(state, tx, id).require_lead()
+    state.set_timeout(id, none)
     http.empty(204)
   })
 }

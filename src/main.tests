@@ -315,6 +315,207 @@ test "reports that are read while a trace is replaced leave nothing stale" with 
   })
 }
 
+// Writes a trace from a script such as ">7@0 <7@100.001", where > is a request and < is a response.
+// Each has its ID, and then its milliseconds after 08:00.
+fn trace_of(script: Str) -> Text {
+  var file = "timestamp,direction,transaction_id\n"
+  for word in script.words() {
+    (id, time) = word[1..].cut('@')
+    (ms, fraction) = (time else panic("a message has a time")).cut('.')
+    digits = ms.pad_start(5, '0') + (fraction else "")
+    direction = if word.starts_with(">") { "request" } else { "response" }
+    file.add("2027-01-07T08:00:{digits[..2]}.{digits[2..]}Z,{direction},{id}\n")
+  }
+
+  file
+}
+
+// The response to line 2 was lost.
+const lost_response = ">7@0 >7@1000 <7@1010 >7@2000 <7@2010"
+
+// Ann leads an investigation with Bo, and its trace "a" has a lost response. Returns its path last.
+fn team_with_lost_response() -> (TestClient, TestClient, Text) {
+  (ann, bo) = (sign_up("ann"), sign_up("bo"))
+  path = investigate(ann)
+  expect ann.put("{path}/team/bo", "").status() == 204
+  expect ann.put("{path}/traces/a", trace_of(lost_response), :text).status() == 201
+  (ann, bo, path)
+}
+
+fn set_timeout(client: TestClient, path: Str, ms: Int) -> Reply {
+  client.put("{path}/timeout", json.object().put("timeout_ms", ms).finish())
+}
+
+// Returns a line for each entry in a report's lists.
+fn outline(report: Reply) -> List<Text> {
+  var entries = List<Text>()
+  for i in 0..report.int_at("pairs.size") {
+    lines = "{report.int_at("pairs.{i}.request.line")}-{report.int_at("pairs.{i}.response.line")}"
+    mark = if report.json_at("pairs.{i}.ambiguous") == "true" { " ambiguous" } else { "" }
+    entries.push("pair {lines} {report.json_at("pairs.{i}.latency_us")}{mark}")
+  }
+
+  for i in 0..report.int_at("problems.size") {
+    var entry = "{report.text_at("problems.{i}.kind")} {report.int_at("problems.{i}.message.line")}"
+    for field in ["open_request", "late_for"] {
+      if report.json_at("problems.{i}.{field}") == "null" { continue }
+      entry.add(" {field} {report.int_at("problems.{i}.{field}.line")}")
+    }
+
+    entries.push(entry)
+  }
+
+  for i in 0..report.int_at("unanswered.size") {
+    entries.push("unanswered {report.int_at("unanswered.{i}.request.line")}")
+  }
+
+  entries
+}
+
+fn sheet_rows(sheet: Reply) -> List<Text> { sheet.body.lines()[1..].map(line => "{line}") }
+
+// Checks the report, figures and sheet of `lost_response`, under a timeout that's too long to
+// matter, or none.
+fn expect_spoiled(client: TestClient, trace: Str, timeout_ms: Int? = none) {
+  report = client.get("{trace}/report")
+  figures = client.get("{trace}/latency")
+  cell = timeout_ms.map(ms => "{ms}")
+  expect outline(report) == [
+    "pair 2-4 1010000 ambiguous",
+    "pair 3-6 1010000 ambiguous",
+    "reused_id 3 open_request 2",
+    "reused_id 5 open_request 3",
+    "unanswered 5",
+  ]
+
+  expect [report, figures].all(reply => reply.json_at("timeout_ms") == (cell else "null"))
+  expect report.int_at("totals.timed_out") == 0 and figures.int_at("timed_out") == 0
+  expect figures.int_at("all.max_us") == 1_010_000
+  expect sheet_rows(client.get("{trace}/problems.csv")) == [
+    "reused_id,7,3,2027-01-07T08:00:01.000Z,2,2027-01-07T08:00:00.000Z,,,{cell else ""}",
+    "reused_id,7,5,2027-01-07T08:00:02.000Z,3,2027-01-07T08:00:01.000Z,,,{cell else ""}",
+  ]
+}
+
+// The same under a timeout of 100 ms.
+fn expect_timed_out(client: TestClient, trace: Str) {
+  report = client.get("{trace}/report")
+  figures = client.get("{trace}/latency")
+  expect outline(report) == ["pair 3-4 10000", "pair 5-6 10000", "timed_out 2"]
+  expect report.int_at("timeout_ms") == 100 and figures.int_at("timeout_ms") == 100
+  expect report.int_at("totals.timed_out") == 1 and figures.int_at("timed_out") == 1
+  expect figures.int_at("all.max_us") == 10_000
+  expect sheet_rows(client.get("{trace}/problems.csv"))
+    == ["timed_out,7,2,2027-01-07T08:00:00.000Z,,,,,100"]
+}
+
+test "a timeout applies to the team's stored traces, until it's removed" with scenarios {
+  with_server(() => {
+    (ann, bo, path) = team_with_lost_response()
+    expect bo.get(path).json_at("timeout_ms") == "null"
+    expect_spoiled(bo, "{path}/traces/a")
+
+    expect set_timeout(ann, path, 100).status() == 204
+    expect_timed_out(bo, "{path}/traces/a")
+    power_loss()
+    start([])
+    expect bo.get(path).int_at("timeout_ms") == 100
+    expect_timed_out(bo, "{path}/traces/a")
+
+    elsewhere = "{investigate(ann)}/traces/a"
+    expect ann.put(elsewhere, trace_of(lost_response), :text).status() == 201
+    expect_spoiled(ann, elsewhere)
+
+    for _ in 0..2 { expect ann.delete("{path}/timeout").status() == 204 }
+    expect bo.get(path).json_at("timeout_ms") == "null"
+    expect_spoiled(bo, "{path}/traces/a")
+  })
+}
+
+test "a timeout applies to later uploads" with scenarios {
+  with_server(() => {
+    (ann, bo, path) = team_with_lost_response()
+    trace = "{path}/traces/a"
+    expect set_timeout(ann, path, 100).status() == 204
+
+    expect bo.put(trace, trace_of(">1@0 >2@0 <1@100 <2@100.001 <2@150"), :text).status() == 200
+    report = bo.get("{trace}/report")
+    expect outline(report)
+      == ["pair 2-4 100000", "timed_out 3", "orphan_response 5 late_for 3", "orphan_response 6"]
+    expect report.json_at("totals")
+      == `{"pairs":1,"orphan_responses":2,"reused_ids":0,"unanswered":0,`
+        + `"timed_out":1,"late_responses":1}`
+    expect sheet_rows(bo.get("{trace}/problems.csv"))[1]
+      == "orphan_response,2,5,2027-01-07T08:00:00.100001Z,,,3,2027-01-07T08:00:00.000Z,100"
+
+    expect bo.put(trace, trace_of(">5@0 >5@60 <5@130 >6@140 >6@150 >8@300"), :text).status() == 200
+    expect outline(bo.get("{trace}/report")) == [
+      "pair 3-4 70000 ambiguous",
+      "timed_out 2",
+      "reused_id 3 open_request 2",
+      "timed_out 5",
+      "reused_id 6 open_request 5",
+      "timed_out 6",
+      "unanswered 7",
+    ]
+
+    // This one's clock goes back.
+    expect bo.put(trace, trace_of(">1@500 >2@0 >3@150 <2@50 <1@400"), :text).status() == 200
+    expect outline(bo.get("{trace}/report"))
+      == ["pair 2-6 null", "timed_out 3", "timed_out 4", "orphan_response 5 late_for 3"]
+  })
+}
+
+test "only the lead sets or removes the timeout, which is from 1 ms to a day" with scenarios {
+  with_server(() => {
+    (ann, bo, path) = team_with_lost_response()
+    for ms in [1, 86_400_000, 100] {
+      expect set_timeout(ann, path, ms).status() == 204 and ann.get(path).int_at("timeout_ms") == ms
+    }
+
+    for (client, status) in [(bo, 403), (sign_up("cy"), 404)] {
+      for ms in [500, 0] { expect set_timeout(client, path, ms).status() == status }
+      expect client.delete("{path}/timeout").status() == status
+    }
+
+    for value in ["0", "-1", "86400001", "1.5", `"100"`, "null", "\{}", "true", "1e99"] {
+      expect ann.put("{path}/timeout", "\{\"timeout_ms\":{value}}").status() == 400
+    }
+
+    for body in ["\{}", "", "500", "null", `{"timeout_ms":500,"other":1}`] {
+      expect ann.put("{path}/timeout", body).status() == 400
+    }
+
+    expect ann.get(path).int_at("timeout_ms") == 100
+  })
+}
+
+test "reports that are read while the timeout changes leave nothing stale" with scenarios {
+  with_server(() => {
+    (ann, bo, path) = team_with_lost_response()
+    trace = "{path}/traces/a"
+
+    // Two tasks set the timeout, and two read the figures.
+    _ = simulate(only: [], () => tasks.map_index(4, i => {
+      if i < 2 {
+        expect set_timeout(ann, path, [100, 5_000][i]).status() == 204
+      } else {
+        figures = bo.get("{trace}/latency")
+        expect figures.int_at("all.max_us")
+          == if figures.json_at("timeout_ms") == "100" { 10_000 } else { 1_010_000 }
+      }
+    }))
+
+    expect bo.get("{trace}/latency").int_at("timeout_ms") == bo.get(path).int_at("timeout_ms")
+    expect set_timeout(ann, path, 100).status() == 204
+    expect_timed_out(bo, trace)
+    expect set_timeout(ann, path, 5_000).status() == 204
+    expect_spoiled(bo, trace, 5_000)
+    expect ann.delete("{path}/timeout").status() == 204
+    expect_spoiled(bo, trace)
+  })
+}
+
 type Member = ann | bo
 type Name = first | second
 

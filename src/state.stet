@@ -4,6 +4,7 @@ import server/jobs
 import server/private_rows { Private }
 import server/saved_state { Tx }
 import server/store
+import ./timeouts { TimeoutMs }
 import ./traces { Message }
 
 part proofs/state
@@ -11,7 +12,12 @@ part proofs/state
 pub type Title = Text where 1 <= it.char_count() <= 200
 
 // `lead` is the id of the member who started it, and `teammates` has the ids of the others.
-pub data Investigation { title: Title, lead: Text, teammates: List<Text> = [] }
+pub data Investigation {
+  title: Title,
+  lead: Text,
+  teammates: List<Text> = [],
+  timeout_ms: TimeoutMs? = none,
+}
 
 pub fn Investigation.includes(self, member: Str) -> Bool {
   member == @lead or @teammates.has(member)
@@ -113,6 +119,10 @@ pub fn State.add_teammate(edit self, id: Str, member: Str) {
 
 pub fn State.remove_teammate(edit self, id: Str, member: Str) {
   _ = @investigations.update(id, it => it.teammates.retain(other => other != member))
+}
+
+pub fn State.set_timeout(edit self, id: Str, timeout_ms: TimeoutMs?) {
+  _ = @investigations.update(id, it => it.timeout_ms = timeout_ms)
 }
 
 pub fn State.remove_investigation(edit self, tx: Tx, id: Str) {

@@ -59,6 +59,13 @@ test "only its lead changes an investigation, except to leave it" {
   expect not is_allowed("bo", (state, _) => state.remove_teammate("a", "di"))
   expect not is_allowed("bo", (state, tx) => state.remove_investigation(tx, "a"))
   expect not is_allowed(each("bo", "cy"), (state, _) => state.add_teammate("a", "cy"))
+
+  expect is_allowed("ann", (state, _) => state.set_timeout("a", 100))
+  expect not is_allowed(each("bo", "cy"), (state, _) => state.set_timeout("a", 100))
+  expect not is_allowed("bo", (state, _) => {
+    state.remove_teammate("a", "bo")
+    state.set_timeout("a", 100)
+  })
 }
 
 test "only its team changes an investigation's traces" {
