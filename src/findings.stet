@@ -11,7 +11,7 @@ import ./access
 import ./latency
 import ./problem_sheet
 import ./reports { PageNumber, Report }
-import ./state { database, TraceName }
+import ./state { database, Investigation, TraceName }
 import ./timeouts { TimeoutMs }
 
 pub fn add_routes(edit router: http.Router<Text>) {
@@ -26,11 +26,35 @@ pub fn add_routes(edit router: http.Router<Text>) {
 
 data Wanted is http.Query { page: PageNumber = 1 }
 
+// A timeout to try for one answer. It's written as its milliseconds, or as `none`.
+data TrialTimeout { ms: TimeoutMs? }
+
+TrialTimeout is Shown {
+  fn text(self) -> Text { @ms.map(ms => "{ms}") else "none" }
+}
+
+TrialTimeout is FromText {
+  misfit = "must be a whole number from 1 to 86400000, or none"
+  fn read(text: Str) -> TrialTimeout? {
+    if text == "none" { return TrialTimeout { ms: none } }
+    TrialTimeout { ms: try TimeoutMs.of(try text.to_u64()) }
+  }
+}
+
+data Trial { timeout_ms: TrialTimeout? }
+Trial is http.Query { null_is_none = false }
+
+// Returns the timeout that was asked for, or else the saved one.
+fn Trial.timeout_for(self, investigation: Investigation) -> TimeoutMs? {
+  if @timeout_ms is some(asked) { asked.ms } else { investigation.timeout_ms }
+}
+
 fn match_report(
   caller: SignedIn<Text>,
   request: Request,
   id: Str,
   name: TraceName,
+  trial: Trial,
   wanted: Wanted,
 ) -> reports.Page {
   cached_view(
@@ -38,6 +62,7 @@ fn match_report(
     request,
     id,
     name,
+    trial,
     "page {wanted.page}",
     report => error.found(report.page(wanted.page)),
   )
@@ -48,8 +73,9 @@ fn latency_summary(
   request: Request,
   id: Str,
   name: TraceName,
+  trial: Trial,
 ) -> latency.Summary {
-  cached_view(caller, request, id, name, "latency", report => latency.summarize(report))
+  cached_view(caller, request, id, name, trial, "latency", report => latency.summarize(report))
 }
 
 fn download_problems(
@@ -57,10 +83,11 @@ fn download_problems(
   request: Request,
   id: Str,
   name: TraceName,
+  trial: Trial,
 ) -> Response {
   (messages, timeout_ms) = database.read(request, state => {
     viewer = access.viewer_for(state, caller, id)
-    (viewer.messages(state, name), viewer.investigation.timeout_ms)
+    (viewer.messages(state, name), trial.timeout_for(viewer.investigation))
   })
 
   request.compute(() => {
@@ -80,6 +107,7 @@ fn cached_view<T: Json + Copy + Owned>(
   request: Request,
   id: Str,
   name: TraceName,
+  trial: Trial,
   view: Str,
   make_view: pure fn(Report) -> T fails error.Error,
 ) -> T {
@@ -92,7 +120,7 @@ fn cached_view<T: Json + Copy + Owned>(
   // Access is checked on every request, before the cache is asked.
   (version, timeout_ms) = store.read_state(copy snapshot, state => {
     viewer = access.viewer_for(state, caller, id)
-    (viewer.trace(state, name).version, viewer.investigation.timeout_ms)
+    (viewer.trace(state, name).version, trial.timeout_for(viewer.investigation))
   })
 
   key = CacheKey { version, timeout_ms, view }

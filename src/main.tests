@@ -376,9 +376,9 @@ fn sheet_rows(sheet: Reply) -> List<Text> { sheet.body.lines()[1..].map(line => 
 
 // Checks the report, figures and sheet of `lost_response`, under a timeout that's too long to
 // matter, or none.
-fn expect_spoiled(client: TestClient, trace: Str, timeout_ms: Int? = none) {
-  report = client.get("{trace}/report")
-  figures = client.get("{trace}/latency")
+fn expect_spoiled(client: TestClient, trace: Str, timeout_ms: Int? = none, query: Str = "") {
+  report = client.get("{trace}/report{query}")
+  figures = client.get("{trace}/latency{query}")
   cell = timeout_ms.map(ms => "{ms}")
   expect outline(report) == [
     "pair 2-4 1010000 ambiguous",
@@ -391,21 +391,21 @@ fn expect_spoiled(client: TestClient, trace: Str, timeout_ms: Int? = none) {
   expect [report, figures].all(reply => reply.json_at("timeout_ms") == (cell else "null"))
   expect report.int_at("totals.timed_out") == 0 and figures.int_at("timed_out") == 0
   expect figures.int_at("all.max_us") == 1_010_000
-  expect sheet_rows(client.get("{trace}/problems.csv")) == [
+  expect sheet_rows(client.get("{trace}/problems.csv{query}")) == [
     "reused_id,7,3,2027-01-07T08:00:01.000Z,2,2027-01-07T08:00:00.000Z,,,{cell else ""}",
     "reused_id,7,5,2027-01-07T08:00:02.000Z,3,2027-01-07T08:00:01.000Z,,,{cell else ""}",
   ]
 }
 
 // The same under a timeout of 100 ms.
-fn expect_timed_out(client: TestClient, trace: Str) {
-  report = client.get("{trace}/report")
-  figures = client.get("{trace}/latency")
+fn expect_timed_out(client: TestClient, trace: Str, query: Str = "") {
+  report = client.get("{trace}/report{query}")
+  figures = client.get("{trace}/latency{query}")
   expect outline(report) == ["pair 3-4 10000", "pair 5-6 10000", "timed_out 2"]
   expect report.int_at("timeout_ms") == 100 and figures.int_at("timeout_ms") == 100
   expect report.int_at("totals.timed_out") == 1 and figures.int_at("timed_out") == 1
   expect figures.int_at("all.max_us") == 10_000
-  expect sheet_rows(client.get("{trace}/problems.csv"))
+  expect sheet_rows(client.get("{trace}/problems.csv{query}"))
     == ["timed_out,7,2,2027-01-07T08:00:00.000Z,,,,,100"]
 }
 
@@ -466,6 +466,39 @@ test "a timeout applies to later uploads" with scenarios {
   })
 }
 
+test "anyone on the team may try another timeout, for one answer" with scenarios {
+  with_server(() => {
+    (ann, bo, path) = team_with_lost_response()
+    trace = "{path}/traces/a"
+    expect_timed_out(bo, trace, "?timeout_ms=100")
+    expect_spoiled(bo, trace)
+
+    expect set_timeout(ann, path, 100).status() == 204
+    expect_spoiled(bo, trace, none, "?timeout_ms=none")
+    for ms in [5_000, 86_400_000] { expect_spoiled(bo, trace, ms, "?page=1&timeout_ms={ms}") }
+    expect_timed_out(bo, trace)
+    expect bo.get(path).int_at("timeout_ms") == 100
+
+    cy = sign_up("cy")
+    for view in ["report", "latency", "problems.csv"] {
+      expect cy.get("{trace}/{view}?timeout_ms=100").status() == 404
+      for value in [
+        "0",
+        "soon",
+        "",
+        "-1",
+        "1.5",
+        "86400001",
+        "null",
+        "9".repeat(19),
+        "9".repeat(30),
+      ] {
+        expect bo.get("{trace}/{view}?timeout_ms={value}").status() == 400
+      }
+    }
+  })
+}
+
 test "only the lead sets or removes the timeout, which is from 1 ms to a day" with scenarios {
   with_server(() => {
     (ann, bo, path) = team_with_lost_response()
@@ -519,18 +552,37 @@ test "reports that are read while the timeout changes leave nothing stale" with 
 type Member = ann | bo
 type Name = first | second
 
+table SampleTimeout | ms: Int? {
+  off               | none
+  short             | 1_000
+  long              | 4_000
+}
+
 // Each member leads one investigation, so `lead` says which one an action is on.
 type Action =
   | upload(by: Member, lead: Member, name: Name)
   | delete(by: Member, lead: Member, name: Name)
   | share(lead: Member)
   | unshare(lead: Member)
+  | set_timeout(by: Member, lead: Member, timeout: SampleTimeout)
   | crash
 
 type Actions = List<Action> where it.size <= 12
 
 fn Member.other(self) -> Member {
   if self is :ann { :bo } else { :ann }
+}
+
+// Checks the report of one request, whose response came `micros` later.
+fn expect_one_call(report: Reply, micros: Int, timeout_ms: Int?) {
+  expect report.json_at("timeout_ms") == (timeout_ms.map(ms => "{ms}") else "null")
+  if timeout_ms is some(ms) and micros > ms * 1_000 {
+    expect outline(report) == ["timed_out 2", "orphan_response 3 late_for 2"]
+    expect report.text_at("problems.1.message.timestamp")
+      == "2027-01-07T08:00:{(micros / 1_000_000).zero_pad(2)}.000Z"
+  } else {
+    expect report.int_at("pairs.0.latency_us") == micros
+  }
 }
 
 // After each action, both members ask for every report, so one that's stale or someone else's
@@ -541,6 +593,7 @@ test "the server agrees with a plain map of teams and traces" (actions: Actions)
     clients = Member.all.map(member => sign_up(member.name))
     paths = clients.map(client => investigate(client))
     var shared = Set<Member>(), latencies = Map<(Member, Name), Int>()
+    var saved = Member.all.map(_ => SampleTimeout.off)
     for seconds, action in actions {
       match action {
         :upload(by, lead, name) => {
@@ -569,6 +622,18 @@ test "the server agrees with a plain map of teams and traces" (actions: Actions)
             == if shared.has(lead) { 204 } else { 404 }
           shared.retain(it => it != lead)
         }
+        :set_timeout(by, lead, timeout) => {
+          (client, path) = (clients[Int(by)], paths[Int(lead)])
+          reply = if timeout.ms is some(ms) {
+            set_timeout(client, path, ms)
+          } else {
+            client.delete("{path}/timeout")
+          }
+
+          expect reply.status()
+            == if by == lead { 204 } else if shared.has(lead) { 403 } else { 404 }
+          if by == lead { saved[Int(lead)] = timeout }
+        }
         :crash => {
           power_loss()
           start([])
@@ -578,9 +643,11 @@ test "the server agrees with a plain map of teams and traces" (actions: Actions)
       for lead in Member.all {
         for name in Name.all {
           for by in Member.all {
-            report = clients[Int(by)].get("{paths[Int(lead)]}/traces/{name}/report")
+            url = "{paths[Int(lead)]}/traces/{name}/report"
+            report = clients[Int(by)].get(url)
             if (by == lead or shared.has(lead)) and latencies.get((lead, name)) is some(micros) {
-              expect report.int_at("pairs.0.latency_us") == micros
+              expect_one_call(report, micros, saved[Int(lead)].ms)
+              expect_one_call(clients[Int(by)].get("{url}?timeout_ms=none"), micros, none)
             } else {
               expect report.status() == 404
             }
