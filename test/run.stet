@@ -12,12 +12,40 @@ fn largest_trace(lines: Str) -> (Text, Int) {
   ("{header}{lines.repeat(copies)}".pad_end(max_trace_bytes, '\n'), copies)
 }
 
+// Every request but the last is on one ID, and is open until the last line times them all out. So
+// nearly all have two problems. The clock keeps going back, which is the most work for the timers.
+fn check_largest_timeout(api: web.Client, id: Str) {
+  last = "2027-02-07T08:00:00Z,request,7\n"
+  lost = (max_trace_bytes - header.size) / last.size - 1
+  var file: Text = header
+  for i in 0..lost {
+    second = 86_399 - i % 86_400
+    clock = [second / 3_600, second / 60 % 60, second % 60].map(it => it.zero_pad(2)).join(":")
+    file.add("2027-01-07T{clock}Z,request,7\n")
+  }
+
+  trace: Url = "/investigations/{id}/traces/lost"
+  _ = api.request(trace, put(file + last))
+  _ = api.request("/investigations/{id}/timeout", web.Request {
+    method: "PUT",
+    body: :bytes("application/json", `{"timeout_ms":86400000}`),
+  })
+
+  report = api.get("{trace}/report").json()
+  ensure(report.at("totals").at("timed_out").int() == lost, "each lost request times out")
+  ensure(report.at("totals").at("reused_ids").int() == lost - 1, "each reuse stays flagged")
+  figures = api.get("{trace}/latency?timeout_ms=1").json()
+  ensure(figures.at("timed_out").int() == lost, "the figures count each lost request")
+  sheet = api.request("{trace}/problems.csv", web.Request { max_body: 64 << 20 })
+  ensure(sheet.text().count(",86400000\r\n") == 2 * lost - 1, "the sheet has each problem")
+}
+
 fn main() {
   var server = built.start(shows_log: true)
   api = built.sign_up("ann")
   id = built.investigate(api)
 
-  // The second trace has the most messages and problems that a file can hold.
+  // The second trace has the most messages that a file can hold.
   (paired, pairs) =
     largest_trace("2027-01-07T08:00:00Z,request,7\n2027-01-07T08:00:01Z,response,7\n")
   (stuck, requests) = largest_trace("2027-01-07T08:00:00Z,request,7\n")
@@ -45,6 +73,7 @@ fn main() {
   })
 
   ensure(sheet.text().count("reused_id") == requests - 1, "the sheet has each reuse")
+  check_largest_timeout(api, id)
   _ = api.request("/investigations/{id}", web.Request { method: "DELETE" })
 
   // On Windows, :term is a kill.
