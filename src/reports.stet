@@ -68,7 +68,7 @@ pub fn report_on(messages: [Message], timeout_ms: TimeoutMs?) -> Report {
 
   expiries = timeouts.expiries(messages, timeout_ms)
   outcomes = matching.match_messages(messages, expiries)
-  prove is_matched(messages, expiries, outcomes)
+  prove is_matched(messages, timeout_ms, expiries, outcomes)
   var report = Report { timeout_ms }
   var is_answered = List.filled(messages.size, false)
   var shares_id = List.filled(messages.size, false)
@@ -94,10 +94,15 @@ pub fn report_on(messages: [Message], timeout_ms: TimeoutMs?) -> Report {
     }
   }
 
+  prove every at in 0..messages.size {
+    (messages[at].direction is :request and not is_answered[at])
+      == matching.is_unanswered(messages, outcomes, at, messages.size)
+  }
+
   // A request is listed at its own line, so this has to know which ones are answered later.
   for at, message in messages {
-    invariant lists_problems(report.problems, messages, outcomes, at)
-    invariant report.lists_unanswered(messages[..at])
+    invariant lists_problems(report.problems, messages, expiries, outcomes, at)
+    invariant report.lists_problems_in_order()
 
     match outcomes[at] {
       :opens | :answers(_) => {}
@@ -112,19 +117,28 @@ pub fn report_on(messages: [Message], timeout_ms: TimeoutMs?) -> Report {
       }
     }
 
-    if message.direction is :response or is_answered[at] { continue }
-    if expiries[at] < messages.size {
+    if message.direction is :request and not is_answered[at] and expiries[at] < messages.size {
       report.problems.push(problem(:timed_out, message))
-    } else {
-      report.unanswered.push(Unanswered {
-        transaction_id: message.transaction_id,
-        request: place_of(message),
-      })
     }
+  }
+
+  proof same_messages_are_flagged(report, messages, expiries, outcomes)
+  for at, message in messages {
+    invariant report.lists_unanswered(messages[..at])
+
+    if message.direction is :response or is_answered[at] or expiries[at] < messages.size {
+      continue
+    }
+
+    report.unanswered.push(Unanswered {
+      transaction_id: message.transaction_id,
+      request: place_of(message),
+    })
   }
 
   proof pairs_keep_rules(report, messages, expiries, outcomes)
   proof problems_keep_rules(report, messages, expiries, outcomes)
+  proof timeouts_keep_rules(report, messages, expiries, outcomes)
   proof marks_keep_rule(report, messages, expiries, outcomes)
   proof nothing_goes_missing(report, messages, expiries, outcomes)
   report

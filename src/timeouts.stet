@@ -1,6 +1,8 @@
 // How long a request may wait, and where in a trace its time runs out.
 import ./traces { Message }
 
+part proofs/timeouts
+
 pub type TimeoutMs = Int where 1 <= it <= 86_400_000
 
 // Whether `later` was captured more than the timeout after `message`.
@@ -33,11 +35,20 @@ pub fn expiries(messages: [Message], timeout_ms: TimeoutMs?) -> List<Size> {
   // The clock may go back, so timers don't run out in the order in which they were started.
   var timers = Heap<Timer>()
   for at, message in messages {
+    invariant is_heap(timers.items(), started_earlier)
+    invariant are_running(timers.items(), messages, timeout_ms, at)
+    invariant are_found_or_timed(found, timers.items(), messages, timeout_ms, at)
+
     while timers.peek() is some(timer) and message.timestamp - timer.started > timeout {
+      invariant is_heap(timers.items(), started_earlier)
+      invariant are_running(timers.items(), messages, timeout_ms, at)
+      invariant are_found_or_timed(found, timers.items(), messages, timeout_ms, at)
+
       found[timer.position] = at
       timers.pop(started_earlier)
     }
 
+    proof heap_root_is_minimum(timers.items(), started_earlier)
     timers.push(Timer { started: message.timestamp, position: at }, started_earlier)
   }
 
