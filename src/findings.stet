@@ -49,6 +49,13 @@ fn Trial.timeout_for(self, investigation: Investigation) -> TimeoutMs? {
   if @timeout_ms is some(asked) { asked.ms } else { investigation.timeout_ms }
 }
 
+spec fn is_in_force(timeout_ms: TimeoutMs?, trial: Trial, investigation: Investigation) -> Bool {
+  match trial.timeout_ms {
+    some(asked) => timeout_ms == asked.ms
+    none => timeout_ms == investigation.timeout_ms
+  }
+}
+
 fn match_report(
   caller: SignedIn<Text>,
   request: Request,
@@ -85,6 +92,12 @@ fn download_problems(
   name: TraceName,
   trial: Trial,
 ) -> Response {
+  claim before reports.report_on(_, used) {
+    any access.viewer_for(_, _, checked) returned viewer {
+      checked == id and is_in_force(used, trial, viewer.investigation)
+    }
+  }
+
   (messages, timeout_ms) = database.read(request, state => {
     viewer = access.viewer_for(state, caller, id)
     (viewer.messages(state, name), trial.timeout_for(viewer.investigation))
@@ -112,6 +125,11 @@ fn cached_view<T: Json + Copy + Owned>(
   make_view: pure fn(Report) -> T fails error.Error,
 ) -> T {
   claim before cached.any_answer(_, _, _, _) { access.viewer_for(_, caller, id) returned _ }
+  claim before reports.report_on(_, used) {
+    any access.viewer_for(_, _, checked) returned viewer {
+      checked == id and is_in_force(used, trial, viewer.investigation)
+    }
+  }
 
   // The key and the messages come from one snapshot. Otherwise an upload between the two reads
   // would put the new trace's report under the old one's key.
