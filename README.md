@@ -2,7 +2,7 @@
 
 An HTTP service for teams who debug a request-response protocol. Upload a signal trace, and it
 pairs each response with the request that it answers, shows each pair's latency, and flags reused
-IDs and orphan responses.
+IDs, orphan responses and requests that timed out.
 
 ## Running it
     stet build
@@ -31,6 +31,10 @@ another shell:
     api $TRACE/latency
     api $TRACE/problems.csv
 
+    api -X PUT $S/investigations/$ID/timeout --json '{"timeout_ms": 20}'
+    api $TRACE/report                      # the request on line 2 has now timed out
+    api "$TRACE/latency?timeout_ms=none"   # the figures as they were
+
 ## Traces
 A trace is a UTF-8 CSV file of up to 10 MiB, with one message on each line, in the order of capture.
 Its header names these columns, in any order. Other columns are ignored.
@@ -43,6 +47,9 @@ Its header names these columns, in any order. Other columns are ignored.
 
 A file with a bad line is refused whole, with 400 and that line's number.
 
+A quoted cell may span lines, so **stray quotes can hide messages.** If one opens a cell and another
+ends a later line's, the messages between them are read as that cell's text, with no warning.
+
 ## Routes
 Every route under /investigations needs a token. Those below /investigations/:id are for that
 investigation's team, and anyone else gets 404.
@@ -53,13 +60,14 @@ investigation's team, and anyone else gets 404.
 | `POST /logout`, `DELETE /me` | Ends the session, or closes the account |
 | `POST /investigations` | Starts one with a `title`. You are its lead |
 | `GET /investigations` | Lists those that you're on. Pass its `next` as `?from=` for more |
-| `GET`, `DELETE /investigations/:id` | Shows its title and team, or deletes it (lead only) |
+| `GET`, `DELETE /investigations/:id` | Shows its title, team and `timeout_ms`, or deletes it (lead only) |
 | `PUT`, `DELETE …/:id/team/:name` | Adds or removes a teammate (lead only, but a teammate may leave) |
+| `PUT`, `DELETE …/:id/timeout` | Sets its `timeout_ms`, from 1 to 86,400,000, or removes it (lead only) |
 | `GET …/:id/traces` | Lists its traces, in pages as above |
 | `PUT`, `GET`, `DELETE …/:id/traces/:name` | Uploads or replaces a trace, sends it back, or deletes it |
 | `GET …/traces/:name/report` | The match report |
 | `GET …/traces/:name/latency` | The least, mean, 50th, 95th, 99th percentile and greatest latency |
-| `GET …/traces/:name/problems.csv` | The orphans and reused IDs, as a sheet |
+| `GET …/traces/:name/problems.csv` | The orphans, reused IDs and timed-out requests, as a sheet |
 
 A report has `totals`, and three lists: `pairs`, `problems`, and the requests that were left
 `unanswered`. It names each message by its line in the file. A page has up to 5,000 of each list,
@@ -68,28 +76,53 @@ A report has `totals`, and three lists: `pairs`, `problems`, and the requests th
 If several requests with one ID are open, a response goes to the oldest, and their pairs are marked
 `ambiguous`. The latency figures are given for `all` pairs, and for the `unambiguous` ones alone.
 
+## Timeouts
+With no timeout, one lost response spoils its ID for the rest of the trace: each later request is
+flagged as a reuse, and each later response goes to the request before its own. So give the
+investigation your protocol's timeout, which applies to all of its traces. To try another for one
+answer, anyone on the team can add `?timeout_ms=500` or `?timeout_ms=none` to the report, the latency
+or the sheet. Each of those shows the `timeout_ms` that it used.
+
+An open request times out at the first later line, of any ID, whose timestamp is more than the
+timeout after its own. It's then closed for good, and is a problem of kind `timed_out`, listed at
+its own line. `unanswered` has just the requests that are still open at the end. The latency figures
+leave out the calls that timed out, so quote them together with the `timed_out` count beside them.
+
+A response that comes too late is an `orphan_response`, with no latency. If the previous message
+with its ID is a request, `late_for` shows that one, as do the sheet's `late_for_line` and
+`late_for_timestamp`. `totals` counts it in both `orphan_responses` and `late_responses`.
+
+**A late response that comes after its ID's next request is taken for that request's,** since
+nothing in the trace tells them apart. That pair's latency is then too short.
+
 ## What's proved, and what's tested
 The proofs are about calls that return. They trust sign-in and the store.
 
-**Proved of the report,** for every list of messages (src/report_rules.stet):
+**Proved of the report,** for every list of messages, with any timeout or none
+(src/report_rules.stet):
 - A response answers at most one request, and a request is answered at most once.
 - A response is paired with the oldest open request that has its ID, which comes before it.
 - A response is an orphan exactly when no request with its ID is open.
-- A request is flagged as a reuse exactly when an earlier one with its ID is still unanswered.
-- The `unanswered` requests are just those in no pair, so no message goes missing.
+- A request is flagged as a reuse exactly when an earlier one with its ID is still open.
+- A request times out exactly when a later line is more than the timeout after it, and it wasn't
+  answered before that line.
+- Every request is exactly one of paired, timed out or `unanswered`, so no message goes missing.
+- An orphan has a `late_for` exactly when the previous message with its ID is a request. It shows
+  that request, which has timed out.
 - Each entry shows its own messages' ID, lines and timestamps, and the lists are in trace order.
-- A pair's latency is the time between its two messages. It's never negative, and is missing
-  exactly when the response has the earlier timestamp.
+- A pair's latency is the time between its two messages. It's never negative or over the timeout,
+  and is missing exactly when the response has the earlier timestamp.
 - A pair is `ambiguous` exactly when its request was ever open together with another of its ID.
-- Each page has the next part of each list, and the whole report's totals.
+- Each page has the next part of each list, and the whole report's totals and timeout.
 - The latency figures are the least, the mean, the percentiles and the greatest of those latencies.
+  They come with the report's timeout, and its count of timed-out requests.
 
 These proofs start after the CSV is read, and stop before the JSON or the sheet is written. That a
 route passes the right trace through these steps is only tested.
 
 **Proved of every route and job,** and also checked on every change as the server runs:
 - Only its team changes an investigation's traces, and they are deleted with it.
-- Only its lead changes an investigation, apart from a teammate who leaves.
+- Only its lead changes an investigation, including its timeout, apart from a teammate who leaves.
 - A trace's messages are stored in batches. It's saved with the right number of them, and none is
   added, altered or dropped for as long as the trace is stored.
 - A trace that changes gets a version that no trace had just before the change.
@@ -105,6 +138,9 @@ that an earlier release saved.
   the same ones in the same order. That they are the uploaded file's messages is only tested.
 - A trace's file and messages can be read from the store only for someone on its investigation's
   team. That outsiders can't see its name, or an investigation's title or team, is only tested.
+- Whenever a report, its figures or its sheet is worked out, that's with the timeout that was asked
+  for, or else the investigation's, as that request read it. That a cached answer goes by the same
+  timeout is only tested.
 - The cache is asked only after the caller has passed the team check.
 - That check refuses an outsider in the same way whatever is stored, even if there's no such
   investigation. That each route makes the check before it reveals anything is only tested.
@@ -117,9 +153,10 @@ that an earlier release saved.
 
 **Only tested:**
 - Reading the CSV, and writing the JSON and the sheet.
-- That a valid request is accepted.
+- That a valid request is accepted, and that a timeout is saved and read from a query as it was
+  sent.
 - That a closed account's investigations are deleted, and that it's taken off every team.
-- That the cache, which goes by version, never gives a stale report or another trace's.
+- That the cache, which goes by version and timeout, never gives a stale report or another trace's.
 - That an acknowledged upload survives crashes, power losses and a full disk.
 - The largest trace, through the built server.
 
