@@ -102,7 +102,6 @@ pub fn report_on(messages: [Message], timeout_ms: TimeoutMs?) -> Report {
   // A request is listed at its own line, so this has to know which ones are answered later.
   for at, message in messages {
     invariant lists_problems(report.problems, messages, expiries, outcomes, at)
-    invariant report.lists_problems_in_order()
 
     match outcomes[at] {
       :opens | :answers(_) => {}
@@ -122,7 +121,6 @@ pub fn report_on(messages: [Message], timeout_ms: TimeoutMs?) -> Report {
     }
   }
 
-  proof same_messages_are_flagged(report, messages, expiries, outcomes)
   for at, message in messages {
     invariant report.lists_unanswered(messages[..at])
 

@@ -48,6 +48,7 @@ pub fn expiries(messages: [Message], timeout_ms: TimeoutMs?) -> List<Size> {
       timers.pop(started_earlier)
     }
 
+    // The earliest timer hasn't run out, so none of the others has.
     proof heap_root_is_minimum(timers.items(), started_earlier)
     timers.push(Timer { started: message.timestamp, position: at }, started_earlier)
   }

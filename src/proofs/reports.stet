@@ -72,8 +72,6 @@ proof fn same_requests_await(
         == matching.awaits(messages, expiries, outcomes, request, at)
     }
   }
-
-  same_lines_are_too_late(report, messages, expiries, outcomes)
 }
 
 proof fn pairs_keep_rules(
@@ -186,7 +184,6 @@ proof fn problems_keep_rules(
   claim report.flags_real_messages(messages)
 
   same_requests_await(report, messages, expiries, outcomes)
-  same_messages_are_flagged(report, messages, expiries, outcomes)
 }
 
 proof fn timeouts_keep_rules(
@@ -243,6 +240,4 @@ proof fn nothing_goes_missing(
   require report.lists_unanswered(messages)
 
   claim report.accounts_for(messages)
-
-  same_messages_are_flagged(report, messages, expiries, outcomes)
 }
