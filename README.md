@@ -80,8 +80,8 @@ If several requests with one ID are open, a response goes to the oldest, and the
 With no timeout, one lost response spoils its ID for the rest of the trace: each later request is
 flagged as a reuse, and each later response goes to the request before its own. So give the
 investigation your protocol's timeout, which applies to all of its traces. To try another for one
-answer, anyone on the team can add `?timeout_ms=500` or `?timeout_ms=none` to the report, the latency
-or the sheet. Each of those shows the `timeout_ms` that it used.
+answer, anyone on the team can add `?timeout_ms=500` or `?timeout_ms=none` to the report, the
+latency or the sheet. Each of those shows the `timeout_ms` that it used.
 
 An open request times out at the first later line, of any ID, whose timestamp is more than the
 timeout after its own. It's then closed for good, and is a problem of kind `timed_out`, listed at
