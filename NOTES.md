@@ -13,7 +13,8 @@ None.
 6. A report is always of the trace as it is now, and an upload that was acknowledged isn't lost.
 7. Only an investigation's team can see or change its traces.
 8. A stored trace's messages stay as they were uploaded, and a removed one's are removed too.
-9. A report leaves out no message, and its totals count the whole trace.
+9. A report leaves out no message in its window, and each of its entries has a message in it. Its
+   totals count all of its pages. With no window, that's the whole trace.
 10. A change edits at most 100 investigations, so closing an account finishes however many teams
     the member is on.
 11. Every request is exactly one of paired, timed out or unanswered, and no pair's latency is over
@@ -23,6 +24,9 @@ None.
     for good. The trace's end times nothing out.
 13. A report, its figures and its sheet always go by the timeout asked for, or else the one saved
     now. Only the lead changes the saved one.
+14. A report, its figures and its sheet always go by the window asked for, which is never saved.
+15. A window only chooses among the whole trace's entries, so rules 1 to 5, 11 and 12 go by the
+    whole trace. One that takes in the whole trace changes nothing but `since` and `until`.
 
 ## Other rules
 - "Before" and "later" go by line. If a response has an earlier timestamp than its request, they
@@ -34,6 +38,10 @@ None.
   ID time out, the first response after them is late for the second, and the next isn't late.
 - `?timeout_ms=` takes just digits or `none`, so an empty value gets 400. Someone who may not set
   the timeout gets 403 or 404, even if what they sent is bad too.
+- A pair is in a window if either of its messages is. A problem or an unanswered request goes by its
+  own message alone, and not by its `open_request`, its `late_for` or the line that timed it out.
+- `since` and `until` are cut to the microsecond before they're compared. Spaces around one get 400.
+  A bad window gets 400 even for an outsider, as a bad `?page=` or `?timeout_ms=` does.
 - IDs are compared as text, so `7` and `07` differ, as do `a` and `A`. Spaces around a cell are
   ignored, and so is the case of a direction or a column's name. A file may have 1,000 columns.
 - Other columns may share a name, but a file that has one of the three twice is refused.
