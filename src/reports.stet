@@ -3,6 +3,7 @@ import json { Json }
 import ./matching { Outcome }
 import ./timeouts { TimeoutMs }
 import ./traces { Message }
+import ./windows { Window }
 
 part report_rules, proofs/reports
 
@@ -42,9 +43,21 @@ pub data Unanswered { transaction_id: Text, request: Place }
 // both a reuse and timed out has two problems, in that order.
 pub data Report {
   timeout_ms: TimeoutMs?,
+  window: Window = Window {},
   pairs: List<Pair> = [],
   problems: List<Problem> = [],
   unanswered: List<Unanswered> = [],
+}
+
+// Returns the entries of the whole trace's report that are about a message in the window. Matching
+// just those messages would make an orphan of each response whose request came before the window.
+pub fn report_within(messages: [Message], timeout_ms: TimeoutMs?, window: Window) -> Report {
+  var report = report_on(messages, timeout_ms)
+  report.window = window
+  report.pairs.retain(it => window.has(it.request.timestamp) or window.has(it.response.timestamp))
+  report.problems.retain(it => window.has(it.message.timestamp))
+  report.unanswered.retain(it => window.has(it.request.timestamp))
+  report
 }
 
 pub fn report_on(messages: [Message], timeout_ms: TimeoutMs?) -> Report {

@@ -1,4 +1,4 @@
-import ./samples { SampleId, Step, messages_of, scripted }
+import ./samples { SampleId, Step, between, messages_of, scripted }
 
 fn pairs_of(script: Str) -> List<Pair> { report_on(scripted(script), none).pairs }
 
@@ -152,6 +152,56 @@ test "no message is left out of the report, or accounted for twice" (steps: List
     + report.unanswered.map(it => it.request.line)
 
   expect lines.sorted() == messages_of(steps).map(message => message.line)
+}
+
+test "a pair that crosses a window's edge is kept whole, and one that spans the window isn't" {
+  messages = scripted(">c@0 >a@5 <a@10 >b@19 <b@25 <c@30")
+  report = report_within(messages, none, between(10, 20))
+  expect report.pairs.map(it => (it.request.line, it.response.line, it.latency_us))
+    == [(3, 4, 5), (5, 6, 6)]
+  expect report.problems.is_empty() and report.unanswered.is_empty()
+}
+
+test "a pair whose clock went back is in the window of either message" {
+  window = each(between(0, 10), between(20, 30))
+  expect report_within(scripted(">a@25 <a@5"), none, window).pairs.size == 1
+}
+
+test "a reuse and an ambiguous pair stay so when the other request is outside the window" {
+  messages = scripted(">a@0 >a@10 <a@20 <a@30")
+  later = report_within(messages, none, between(10, 20))
+  expect problems_of(later) == ["reused_id 3"] and later.problems[0].open_request?.line == 2
+  expect later.pairs is [Pair { latency_us: some(20), ambiguous: true, .. }]
+
+  earlier = report_within(messages, none, between(0, 10))
+  expect earlier.problems.is_empty() and earlier.pairs is [Pair { ambiguous: true, .. }]
+}
+
+test "a request times out by a line outside the window, and a late response by its own time" {
+  messages = scripted(">a@0 <a@2000")
+  earlier = report_within(messages, 1, between(none, 10))
+  expect problems_of(earlier) == ["timed_out 2"] and earlier.unanswered.is_empty()
+
+  later = report_within(messages, 1, between(10, none))
+  expect problems_of(later) == ["orphan_response 3"] and later.problems[0].late_for?.line == 2
+}
+
+test "a narrowed report agrees with a plain version" (steps: List<Step>, since: u16?, until: u16?) {
+  (messages, timeout_ms, window) = (messages_of(steps), each_timeout(), between(since, until))
+  var lines = Set<Int>()
+  for at, step in steps {
+    is_before_end = until.map(end => step.micros < end) else true
+    if step.micros >= (since else 0) and is_before_end { lines.add(messages[at].line) }
+  }
+
+  whole = plain_report(messages, timeout_ms)
+  expect report_within(messages, timeout_ms, window) == Report {
+    timeout_ms,
+    window,
+    pairs: whole.pairs.filter(it => lines.has(it.request.line) or lines.has(it.response.line)),
+    problems: whole.problems.filter(it => lines.has(it.message.line)),
+    unanswered: whole.unanswered.filter(it => lines.has(it.request.line)),
+  }
 }
 
 test "the pages add up to the whole report" (steps: List<Step>) {

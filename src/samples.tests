@@ -1,5 +1,6 @@
 // Traces for the other tests.
 import ./traces { Direction, Message }
+import ./windows { Window }
 
 // There are only three IDs, so that generated messages often share one.
 pub type SampleId = a | b | c
@@ -26,4 +27,12 @@ pub fn scripted(script: Str) -> List<Message> {
       micros: u16((micros else "0").to_int() else panic("a number follows the @")),
     }
   }))
+}
+
+// A window whose ends are in microseconds, as a script's times are.
+pub fn between(since: u16?, until: u16?) -> Window {
+  Window {
+    since: since.map(micros => Moment.epoch() + 1us * Int(micros)),
+    until: until.map(micros => Moment.epoch() + 1us * Int(micros)),
+  }
 }
