@@ -22,6 +22,8 @@ pub data Summary {
   pairs_without_latency: Int,
   timeout_ms: TimeoutMs?,
   timed_out: Int,
+  since: Moment?,
+  until: Moment?,
 }
 
 pub Summary is Json { writes_null = true }
@@ -37,6 +39,7 @@ pub fn summarize(report: Report) -> Summary {
   claim result.pairs_without_latency + (result.all?.pairs else 0) == report.pairs.size
   claim result.timeout_ms == report.timeout_ms
   claim result.timed_out == report.problems.count(it => it.kind is :timed_out)
+  claim result.since == report.window.since and result.until == report.window.until
 
   Summary {
     all: figures(report.pairs.filter_map(pair => pair.latency_us)),
@@ -48,6 +51,8 @@ pub fn summarize(report: Report) -> Summary {
     pairs_without_latency: report.pairs.count(pair => pair.latency_us is none),
     timeout_ms: report.timeout_ms,
     timed_out: report.problems.count(it => it.kind is :timed_out),
+    since: report.window.since,
+    until: report.window.until,
   }
 }
 

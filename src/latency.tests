@@ -1,10 +1,11 @@
-import ./samples { scripted }
+import ./samples { between, scripted }
 
 fn summary_of(script: Str) -> Summary { summarize(reports.report_on(scripted(script), none)) }
 
 test "a trace with no pairs has no figures" {
   expect json.encode(summary_of(each("", "<a >a")))
-    == `{"all":null,"unambiguous":null,"pairs_without_latency":0,"timeout_ms":null,"timed_out":0}`
+    == `{"all":null,"unambiguous":null,"pairs_without_latency":0,"timeout_ms":null,"timed_out":0,`
+      + `"since":null,"until":null}`
 }
 
 test "the figures of 200 latencies" {
@@ -30,6 +31,14 @@ test "with a timeout, a lost response spoils no figure, and is counted" {
   expect summary.all is some(Figures { pairs: 2, max_us: 20, .. })
   expect summary.unambiguous == summary.all
   expect summary.timeout_ms == 2 and summary.timed_out == 1
+}
+
+test "the figures and counts are of the window, which they show" {
+  messages = scripted(">c@0 >a@9 <a@1 >a@10 <a@90 >b@2000 >a@2010 <a@2030 >a@2050 <a@2040 >c@4000")
+  summary = summarize(reports.report_within(messages, 1, between(2_000, none)))
+  expect summary.all is some(Figures { pairs: 1, max_us: 20, .. })
+  expect summary.pairs_without_latency == 1 and summary.timed_out == 1
+  expect json.encode(summary).ends_with(`"since":"1970-01-01T00:00:00.002Z","until":null}`)
 }
 
 test "a pair whose clock went back is counted apart" {

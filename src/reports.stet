@@ -205,11 +205,13 @@ pub data Totals {
   late_responses: Int,
 }
 
-// Part of each of a report's lists. `totals` counts the whole report.
+// Part of each of a report's lists. `totals` counts all of its pages.
 pub data Page {
   page: Int,
   pages: Int,
   timeout_ms: TimeoutMs?,
+  since: Moment?,
+  until: Moment?,
   totals: Totals,
   pairs: List<Pair>,
   problems: List<Problem>,
@@ -236,6 +238,8 @@ pub fn Report.page(self, number: PageNumber, size: Int = page_size) -> Page? {
       and page.totals.timed_out == @problems.count(it => it.kind is :timed_out)
       and page.totals.late_responses == @problems.count(it => it.late_for is not none)
       and page.timeout_ms == @timeout_ms
+      and page.since == @window.since
+      and page.until == @window.until
   }
 
   claim if result is some(page) {
@@ -253,6 +257,8 @@ pub fn Report.page(self, number: PageNumber, size: Int = page_size) -> Page? {
     page: number,
     pages,
     timeout_ms: @timeout_ms,
+    since: @window.since,
+    until: @window.until,
     totals: Totals {
       pairs: @pairs.size,
       orphan_responses: @problems.count(it => it.kind is :orphan_response),

@@ -6,7 +6,7 @@ test "a report has the pairs, the problems and the requests that were left open"
   report = report_on(scripted(">a@1000 >a@2000 <b@3000 <a@3250"), none)
   expect json.encode(report.page(1) else panic("there's always a first page"))
     == [
-      `{"page":1,"pages":1,"timeout_ms":null,`,
+      `{"page":1,"pages":1,"timeout_ms":null,"since":null,"until":null,`,
       `"totals":{"pairs":1,"orphan_responses":1,"reused_ids":1,"unanswered":1,`,
       `"timed_out":0,"late_responses":0},`,
       `"pairs":[{"transaction_id":"a",`,
@@ -245,6 +245,22 @@ test "every page shows the timeout, and counts a late response as an orphan too"
     unanswered: 1,
     timed_out: 4,
     late_responses: 2,
+  }
+}
+
+test "every page shows the window, and the totals count just what's in it" {
+  window = between(10, 20)
+  messages = scripted(">a <a >b <c <c@10 <c@11 >a@12 >a@13 <a@14 <c@20 >b@20")
+  page = report_within(messages, none, window).page(each(1, 2), 2)
+    else panic("three problems fill two pages")
+  expect page.pages == 2 and page.since == window.since and page.until == window.until
+  expect page.totals == Totals {
+    pairs: 1,
+    orphan_responses: 2,
+    reused_ids: 1,
+    unanswered: 1,
+    timed_out: 0,
+    late_responses: 0,
   }
 }
 
