@@ -2,6 +2,7 @@
 import error
 import json { Json }
 import logging
+import time
 import server/cached
 import server/http { Request, Response, SignedIn }
 import server/sheets
@@ -13,6 +14,7 @@ import ./problem_sheet
 import ./reports { PageNumber, Report }
 import ./state { database, Investigation, TraceName }
 import ./timeouts { TimeoutMs }
+import ./windows { Window }
 
 pub fn add_routes(edit router: http.Router<Text>) {
   // The largest trace takes about the usual limit of 250 ms. `Options.slow` isn't enough, since it
@@ -56,12 +58,29 @@ spec fn is_in_force(timeout_ms: TimeoutMs?, trial: Trial, investigation: Investi
   }
 }
 
+// A window as it's asked for. A Timestamp is read from the same text as a trace's times are, but
+// keeps what's finer than a microsecond.
+data Stretch { since: time.Timestamp?, until: time.Timestamp? }
+  where is_in_order(since, until), "since must be before until"
+
+Stretch is http.Query { null_is_none = false }
+
+fn is_in_order(since: time.Timestamp?, until: time.Timestamp?) -> Bool {
+  (some(start), some(end)) = (since, until) else return true
+  start.moment() < end.moment()
+}
+
+fn Stretch.window(self) -> Window {
+  Window { since: @since.map(it => it.moment()), until: @until.map(it => it.moment()) }
+}
+
 fn match_report(
   caller: SignedIn<Text>,
   request: Request,
   id: Str,
   name: TraceName,
   trial: Trial,
+  stretch: Stretch,
   wanted: Wanted,
 ) -> reports.Page {
   cached_view(
@@ -70,6 +89,7 @@ fn match_report(
     id,
     name,
     trial,
+    stretch,
     "page {wanted.page}",
     report => error.found(report.page(wanted.page)),
   )
@@ -81,8 +101,18 @@ fn latency_summary(
   id: Str,
   name: TraceName,
   trial: Trial,
+  stretch: Stretch,
 ) -> latency.Summary {
-  cached_view(caller, request, id, name, trial, "latency", report => latency.summarize(report))
+  cached_view(
+    caller,
+    request,
+    id,
+    name,
+    trial,
+    stretch,
+    "latency",
+    report => latency.summarize(report),
+  )
 }
 
 fn download_problems(
@@ -91,6 +121,7 @@ fn download_problems(
   id: Str,
   name: TraceName,
   trial: Trial,
+  stretch: Stretch,
 ) -> Response {
   claim before reports.report_on(_, used) {
     any access.viewer_for(_, _, checked) returned viewer {
@@ -104,14 +135,14 @@ fn download_problems(
   })
 
   request.compute(() => {
-    sheet = problem_sheet.sheet_of(reports.report_on(messages, timeout_ms))
+    sheet = problem_sheet.sheet_of(reports.report_within(messages, timeout_ms, stretch.window()))
     sheets.download("{name.trim_suffix(".csv")}-problems.csv", sheet)
   })
 }
 
-// A cache entry's key. A trace that changes has a new version, and another timeout makes another
-// key, so no entry goes stale, and nothing has to remove them.
-data CacheKey is Json { version: Text, timeout_ms: TimeoutMs?, view: Text }
+// A cache entry's key. A trace that changes has a new version, and another timeout or window makes
+// another key, so no entry goes stale, and nothing has to remove them.
+data CacheKey is Json { version: Text, timeout_ms: TimeoutMs?, window: Window, view: Text }
 
 // Returns what `make_view` makes of the trace's report. That's cached under the name `view`, which
 // has to tell it from every other view of the same report.
@@ -121,6 +152,7 @@ fn cached_view<T: Json + Copy + Owned>(
   id: Str,
   name: TraceName,
   trial: Trial,
+  stretch: Stretch,
   view: Str,
   make_view: pure fn(Report) -> T fails error.Error,
 ) -> T {
@@ -141,13 +173,14 @@ fn cached_view<T: Json + Copy + Owned>(
     (viewer.trace(state, name).version, trial.timeout_for(viewer.investigation))
   })
 
-  key = CacheKey { version, timeout_ms, view }
+  window = stretch.window()
+  key = CacheKey { version, timeout_ms, window, view }
   cached.any_answer("report_views", forever, key, () => {
     messages = store.read_state(copy snapshot, state => {
       access.viewer_for(state, caller, id).messages(state, name)
     })
 
     logging.info("match trace", [("messages", "{messages.size}")])
-    request.compute(() => make_view(reports.report_on(messages, timeout_ms)))
+    request.compute(() => make_view(reports.report_within(messages, timeout_ms, window)))
   })
 }
