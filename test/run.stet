@@ -38,6 +38,21 @@ fn check_largest_timeout(api: web.Client, id: Str) {
   ensure(figures.at("timed_out").int() == lost, "the figures count each lost request")
   sheet = api.request("{trace}/problems.csv", web.Request { max_body: 64 << 20 })
   ensure(sheet.text().count(",86400000\r\n") == 2 * lost - 1, "the sheet has each problem")
+
+  // The clock passes through this minute once in each 86,400 lines.
+  minute = api.get("{trace}/problems.csv?since=2027-01-07T12:00:00Z&until=2027-01-07T12:01:00Z")
+  in_minute = file.count("T12:00:")
+  ensure(minute.text().count(",86400000\r\n") == 2 * in_minute, "a window has just its problems")
+}
+
+// Each of the trace's requests is at 08:00:00, and its response is a second later.
+fn check_largest_window(api: web.Client, paired: Url, pairs: Int) {
+  figures = api.get("{paired}/latency?since=2027-01-07T09:00:01%2B01:00").json()
+  ensure(figures.at("all").at("pairs").int() == pairs, "a window keeps each pair that crosses it")
+  report = api.get("{paired}/report?since=2027-01-07T08:00:00.5Z&until=2027-01-07T08:00:01Z").json()
+  ensure(report.at("totals").at("pairs").int() == 0, "a window with no message has no pair")
+  sheet = api.get("{paired}/problems.csv?since=2027-01-07T08:00:01Z")
+  ensure(sheet.text().lines().size == 1, "a window makes no orphan")
 }
 
 fn main() {
@@ -73,6 +88,7 @@ fn main() {
   })
 
   ensure(sheet.text().count("reused_id") == requests - 1, "the sheet has each reuse")
+  check_largest_window(api, "/investigations/{id}/traces/paired", pairs)
   check_largest_timeout(api, id)
   _ = api.request("/investigations/{id}", web.Request { method: "DELETE" })
 
