@@ -61,7 +61,7 @@ spec fn is_in_force(timeout_ms: TimeoutMs?, trial: Trial, investigation: Investi
 // A window as it's asked for. A Timestamp is read from the same text as a trace's times are, but
 // keeps what's finer than a microsecond.
 data Stretch { since: time.Timestamp?, until: time.Timestamp? }
-  where is_in_order(since, until), "since must be before until"
+  where is_in_order(since, until), "must have a since that's before its until"
 
 Stretch is http.Query { null_is_none = false }
 

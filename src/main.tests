@@ -706,6 +706,10 @@ test "a bad window is refused, and so is an outsider with a good one" with scena
       ] {
         expect [bo, cy].all(client => client.get("{url}?{query}").status() == 400)
       }
+
+      expect bo.get("{url}?since=2027-01-07T08:00:02Z&until=2027-01-07T08:00:01Z")
+          .text_at("message")
+        == "it must have a since that's before its until"
     }
   })
 }
