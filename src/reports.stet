@@ -5,7 +5,7 @@ import ./timeouts { TimeoutMs }
 import ./traces { Message }
 import ./windows { Window }
 
-part report_rules, proofs/reports
+part report_rules, window_rules, proofs/reports, proofs/windows
 
 // Where a message is in the uploaded file, and when it was captured.
 pub data Place { line: Size, timestamp: Moment }
@@ -52,11 +52,27 @@ pub data Report {
 // Returns the entries of the whole trace's report that are about a message in the window. Matching
 // just those messages would make an orphan of each response whose request came before the window.
 pub fn report_within(messages: [Message], timeout_ms: TimeoutMs?, window: Window) -> Report {
+  claim result.timeout_ms == timeout_ms and result.window == window
+  claim result.is_part_of(report_on(messages, timeout_ms))
+  claim result.accounts_for_window(messages)
+  claim result.keeps_to_window(messages)
+
+  // A window makes up no problem, and hides none of its own messages'.
+  claim result.flags_window_as(report_on(messages, timeout_ms), messages)
+
+  claim if every message in messages { is_within(message.timestamp, window) } {
+    result == Report { ..report_on(messages, timeout_ms), window }
+  }
+
   var report = report_on(messages, timeout_ms)
+  spec whole = report
   report.window = window
   report.pairs.retain(it => window.has(it.request.timestamp) or window.has(it.response.timestamp))
   report.problems.retain(it => window.has(it.message.timestamp))
   report.unanswered.retain(it => window.has(it.request.timestamp))
+
+  proof places_are_real(whole, messages)
+  proof window_keeps_rules(report, whole, messages)
   report
 }
 

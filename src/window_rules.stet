@@ -1,0 +1,48 @@
+// What `report_within` is proved to return. These rules share no code with `Window.has`.
+part of reports
+
+spec fn is_within(timestamp: Moment, window: Window) -> Bool {
+  (if window.since is some(since) { since.micros() <= timestamp.micros() })
+    and if window.until is some(until) { timestamp.micros() < until.micros() }
+}
+
+// The lists have just those of `whole`'s entries that are in the window, unchanged and in order.
+spec fn Report.is_part_of(self, whole: Report) -> Bool {
+  @pairs == whole.pairs.filter(
+    it => is_within(it.request.timestamp, @window) or is_within(it.response.timestamp, @window)
+  )
+    and @problems == whole.problems.filter(it => is_within(it.message.timestamp, @window))
+    and @unanswered == whole.unanswered.filter(it => is_within(it.request.timestamp, @window))
+}
+
+// No message in the window goes missing, or is shown as two things that it can't both be.
+spec fn Report.accounts_for_window(self, messages: [Message]) -> Bool {
+  every message in messages {
+    if is_within(message.timestamp, @window) { @accounts_for([message]) }
+  }
+}
+
+// Each entry is about one of the trace's messages that's in the window.
+spec fn Report.keeps_to_window(self, messages: [Message]) -> Bool {
+  every pair in @pairs {
+    @holds(messages, pair.request) or @holds(messages, pair.response)
+  }
+    and every problem in @problems { @holds(messages, problem.message) }
+    and every left in @unanswered { @holds(messages, left.request) }
+}
+
+spec fn Report.holds(self, messages: [Message], place: Place) -> Bool {
+  any message in messages {
+    place.is_of(message) and is_within(message.timestamp, @window)
+  }
+}
+
+// A message is flagged exactly when it's in the window, and `whole` flags it in the same way.
+spec fn Report.flags_window_as(self, whole: Report, messages: [Message]) -> Bool {
+  every message in messages {
+    every kind: ProblemKind {
+      @flags(message, kind)
+        == (is_within(message.timestamp, @window) and whole.flags(message, kind))
+    }
+  }
+}
