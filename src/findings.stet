@@ -74,6 +74,11 @@ fn Stretch.window(self) -> Window {
   Window { since: @since.map(it => it.moment()), until: @until.map(it => it.moment()) }
 }
 
+spec fn is_asked_for(window: Window, stretch: Stretch) -> Bool {
+  window.since == stretch.since.map(it => it.moment())
+    and window.until == stretch.until.map(it => it.moment())
+}
+
 fn match_report(
   caller: SignedIn<Text>,
   request: Request,
@@ -129,6 +134,8 @@ fn download_problems(
     }
   }
 
+  claim before problem_sheet.sheet_of(report) { is_asked_for(report.window, stretch) }
+
   (messages, timeout_ms) = database.read(request, state => {
     viewer = access.viewer_for(state, caller, id)
     (viewer.messages(state, name), trial.timeout_for(viewer.investigation))
@@ -162,6 +169,9 @@ fn cached_view<T: Json + Copy + Owned>(
       checked == id and is_in_force(used, trial, viewer.investigation)
     }
   }
+
+  claim before reports.report_within(_, _, used) { is_asked_for(used, stretch) }
+  claim before cached.any_answer<CacheKey>(_, _, key, _) { is_asked_for(key.window, stretch) }
 
   // The key and the messages come from one snapshot. Otherwise an upload between the two reads
   // would put the new trace's report under the old one's key.

@@ -18,6 +18,7 @@ import ./accounts
 import ./findings
 import ./investigations
 import ./privacy
+import ./reports
 import ./state { database, State }
 import ./uploads
 
@@ -34,6 +35,9 @@ claim never uses private_rows.read_as except [
 
 // `cached_view` claims that it checks the caller before it asks the cache. No other code asks it.
 claim never uses cached.any_answer except [findings.cached_view]
+
+// Every report is narrowed to a window, and findings.stet claims that it's the one asked for.
+claim never uses reports.report_on except [reports.report_within]
 
 // Traces count against their investigation's lead. All of a lead's may be in one investigation,
 // which is deleted in one change, so their number is kept to what a change handles well.
