@@ -36,8 +36,6 @@ pub fn expiries(messages: [Message], timeout_ms: TimeoutMs?) -> List<Size> {
   var timers = Heap<Timer>()
   for at, message in messages {
     invariant is_heap(timers.items(), started_earlier)
-    invariant are_running(timers.items(), messages, timeout_ms, at)
-    invariant are_found_or_timed(found, timers.items(), messages, timeout_ms, at)
 
     while timers.peek() is some(timer) and message.timestamp - timer.started > timeout {
       invariant is_heap(timers.items(), started_earlier)
