@@ -35,6 +35,9 @@ another shell:
     api $TRACE/report                      # the request on line 2 has now timed out
     api "$TRACE/latency?timeout_ms=none"   # the figures as they were
 
+    # Just the traffic from 20 ms up to 45 ms.
+    api "$TRACE/report?since=2027-01-07T08:00:00.020Z&until=2027-01-07T08:00:00.045Z"
+
 ## Traces
 A trace is a UTF-8 CSV file of up to 10 MiB, with one message on each line, in the order of capture.
 Its header names these columns, in any order. Other columns are ignored.
@@ -95,10 +98,27 @@ with its ID is a request, `late_for` shows that one, as do the sheet's `late_for
 **A late response that comes after its ID's next request is taken for that request's,** since
 nothing in the trace tells them apart. That pair's latency is then too short.
 
+## Looking at one stretch
+To narrow the report, the latency or the sheet to the time that matters, anyone on the team can add
+`?since=`, `?until=` or both. Each is a time as a trace has it. **Send a `+` in one as `%2B`,** as
+in `?since=2027-01-07T09:00:01%2B01:00`. A value that's empty or isn't such a time gets 400, and so
+does a `since` that isn't before `until`.
+
+A message is in the window if its timestamp is at or after `since`, and before `until`. The lists,
+totals, pages, figures and rows then cover just that traffic, and messages keep their line numbers.
+A window works with `?page=` and with a timeout, and is never saved. The report and the latency
+answer show their `since` and `until`, with null for an end that wasn't given.
+
+The whole trace is still matched, so a window's edges make no orphans and hide no reuses.
+- A pair is shown, with its full latency, if either of its messages is in the window. So **one that
+  crosses an edge counts on both sides of it,** and one that spans the whole window isn't shown.
+- A problem or an unanswered request is shown if its own message is in the window. Its
+  `open_request` or `late_for` may be outside. A request that timed out goes by when it was sent.
+
 ## What's proved, and what's tested
 The proofs are about calls that return. They trust sign-in and the store.
 
-**Proved of the report,** for every list of messages, with any timeout or none
+**Proved of the whole trace's report,** for every list of messages, with any timeout or none
 (src/report_rules.stet):
 - A response answers at most one request, and a request is answered at most once.
 - A response is paired with the oldest open request that has its ID, which comes before it.
@@ -113,9 +133,17 @@ The proofs are about calls that return. They trust sign-in and the store.
 - A pair's latency is the time between its two messages. It's never negative or over the timeout,
   and is missing exactly when the response has the earlier timestamp.
 - A pair is `ambiguous` exactly when its request was ever open together with another of its ID.
-- Each page has the next part of each list, and the whole report's totals and timeout.
-- The latency figures are the least, the mean, the percentiles and the greatest of those latencies.
-  They come with the report's timeout, and its count of timed-out requests.
+
+**Proved of a narrowed report,** for any window too (src/window_rules.stet):
+- It has just those of the whole report's entries that are in the window, unchanged and in order.
+- It leaves out no message in the window, and each of its entries has a message in it.
+- It flags a message exactly when that's in the window, and the whole report flags it.
+- A window that takes in the whole trace changes nothing but `since` and `until`.
+
+**Proved of either:**
+- Each page has the next part of each list, and the report's totals, timeout and window.
+- The latency figures are the least, the mean, the percentiles and the greatest of the report's
+  latencies. They come with its timeout, its window and its count of timed-out requests.
 
 These proofs start after the CSV is read, and stop before the JSON or the sheet is written. That a
 route passes the right trace through these steps is only tested.
@@ -141,6 +169,8 @@ that an earlier release saved.
 - Whenever a report, its figures or its sheet is worked out, that's with the timeout that was asked
   for, or else the investigation's, as that request read it. That a cached answer goes by the same
   timeout is only tested.
+- Whenever one is worked out, that's with the window that was asked for, and the cache is asked with
+  that window in its key. That the cache then gives that window's answer is only tested.
 - The cache is asked only after the caller has passed the team check.
 - That check refuses an outsider in the same way whatever is stored, even if there's no such
   investigation. That each route makes the check before it reveals anything is only tested.
@@ -155,8 +185,10 @@ that an earlier release saved.
 - Reading the CSV, and writing the JSON and the sheet.
 - That a valid request is accepted, and that a timeout is saved and read from a query as it was
   sent.
+- That a window is read from a query as it was sent, and that a bad one is refused.
 - That a closed account's investigations are deleted, and that it's taken off every team.
-- That the cache, which goes by version and timeout, never gives a stale report or another trace's.
+- That the cache, which goes by version, timeout and window, never gives a stale report or another
+  trace's.
 - That an acknowledged upload survives crashes, power losses and a full disk.
 - The largest trace, through the built server.
 
