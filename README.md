@@ -140,55 +140,59 @@ The proofs are about calls that return. They trust sign-in and the store.
 - It flags a message exactly when that's in the window, and the whole report flags it.
 - A window that takes in the whole trace changes nothing but `since` and `until`.
 
-**Proved of either:**
+**Proved of both kinds of report:**
 - Each page has the next part of each list, and the report's totals, timeout and window.
 - The latency figures are the least, the mean, the percentiles and the greatest of the report's
   latencies. They come with its timeout, its window and its count of timed-out requests.
 
-These proofs start after the CSV is read, and stop before the JSON or the sheet is written. That a
-route passes the right trace through these steps is only tested.
+These proofs start after the CSV is read, and stop before the JSON or the sheet is written.
 
-**Proved of every route and job,** and also checked on every change as the server runs:
+**Proved of the timeout and the window that an answer goes by:**
+- The sheet is worked out with the window that was asked for, and with the timeout that was asked
+  for, or else the saved one.
+- So are the report and the latency figures, once their routes have passed on what was asked for.
+  That those two routes pass it on unchanged is only tested.
+
+**Proved of who can read a trace:**
+- Its file and messages can be read from the store only for someone on its investigation's team.
+- The cache of reports is asked only after the caller has passed the team check.
+- That check refuses an outsider in the same way whatever is stored, even if there's no such
+  investigation.
+
+**Proved of every change to the saved data,** and also checked as the server runs:
 - Only its team changes an investigation's traces, and they are deleted with it.
 - Only its lead changes an investigation, including its timeout, apart from a teammate who leaves.
-- A trace's messages are stored in batches. It's saved with the right number of them, and none is
+- A trace's messages are stored in batches. It's saved with the right number of batches, and none is
   added, altered or dropped for as long as the trace is stored.
-- A trace that changes gets a version that no trace had just before the change.
-- A removed trace stays queued for the sweep until its batches are gone, and a stored one is never
-  queued. That the sweep gets to it is only tested.
+- A new or replaced trace gets a version that no trace had just before.
+- A deleted or replaced trace's messages stay queued for erasing until they're gone. A stored
+  trace's are never queued.
 
-The last three assume that the saved data starts with no version shared by two traces, or both
-stored and queued. That's proved of a new store and after every change, but isn't checked of data
-that an earlier release saved.
+The last three assume that the saved data starts out sound: no two traces share a version, and no
+stored trace is queued. That's proved of a new store and after every change, but isn't checked of
+data that an earlier release saved.
 
-**Also proved:**
-- The function that stores a trace's messages stores them all, and the one that reads them returns
-  the same ones in the same order. That they are the uploaded file's messages is only tested.
-- A trace's file and messages can be read from the store only for someone on its investigation's
-  team. That outsiders can't see its name, or an investigation's title or team, is only tested.
-- Whenever a report, its figures or its sheet is worked out, that's with the timeout that was asked
-  for, or else the investigation's, as that request read it. That a cached answer goes by the same
-  timeout is only tested.
-- Whenever one is worked out, that's with the window that was asked for, and the cache is asked with
-  that window in its key. That the cache then gives that window's answer is only tested.
-- The cache is asked only after the caller has passed the team check.
-- That check refuses an outsider in the same way whatever is stored, even if there's no such
-  investigation. That each route makes the check before it reveals anything is only tested.
+It's also proved that the code that stores a trace's messages stores them all, and that the code
+that reads them returns the same ones in the same order.
 
 **Checked as the server runs,** and not proved:
-- A trace's lines ascend, a new version isn't in use, and the sweep is given a queued version. The
-  proofs above rely on these, and a request or a job that breaks one is stopped.
+- A trace's line numbers go up, a new version isn't already in use, and only queued messages are
+  erased. The proofs above rely on these, and a request or a job that breaks one is stopped.
 - A change edits at most 100 investigations.
 - The limits on investigations, teammates and stored files.
 
 **Only tested:**
 - Reading the CSV, and writing the JSON and the sheet.
-- That a valid request is accepted, and that a timeout is saved and read from a query as it was
-  sent.
-- That a window is read from a query as it was sent, and that a bad one is refused.
+- That the messages stored for a trace are those of the uploaded file.
+- That a valid request is accepted, and that each answer is about the trace that was named.
+- That a timeout or a window is read as it was sent, and that a bad one is refused.
+- That setting a timeout, adding or removing a teammate, and deleting a trace take effect.
+- That the cache, which tells traces apart by their versions, never gives a stale answer, or one for
+  another trace, timeout or window.
+- That each route makes the team check before it reveals anything, such as a trace's name or an
+  investigation's title or team.
+- That a deleted trace's file and messages are erased in the end.
 - That a closed account's investigations are deleted, and that it's taken off every team.
-- That the cache, which goes by version, timeout and window, never gives a stale report or another
-  trace's.
 - That an acknowledged upload survives crashes, power losses and a full disk.
 - The largest trace, through the built server.
 
