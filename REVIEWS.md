@@ -58,3 +58,54 @@ The ticket on timeouts settled these. They're still as described:
 - A trace's name may have U+0085, so NOTES.md's "control character" holds only of ASCII's.
 - With `STET_MEMORY=512M`, three downloads at once of the largest sheet (676,000 rows) sometimes got
   503 or 507. Four reports or uploads at once were fine, and the server stayed up with 24.
+
+## 2027-01-07, at 80d21ee
+**No bug found.** This looked where the review above didn't, again through the built server.
+
+### What I tried
+- Data saved by three earlier releases (385f1e5, c9c7ec5 and cdf2ec8), each after a stop and after a
+  kill, with a saved timeout, a closed account and a name like an email address. Every answer was
+  that of a fresh upload. The two oldest start on newer data too, but refuse once it has a timeout.
+- 420 uploads while writes, syncs or renames were made to fail, and then a kill. No acknowledged
+  upload was lost, and none that got 507 was saved. The faults were injected, so no disk was full.
+- Each of the store's files, and an upload, cut short, removed or with one bit changed. The server
+  answered rightly, refused to start, or failed just the damaged trace. A linked data folder works,
+  and a second server on the same folder is refused.
+- 4,000 generated CSV files with quotes, spaces, cells that span lines and mixed line endings. Each
+  report and sheet had the IDs and lines that were written, but for the sheet's `'` marks.
+- Uploads and downloads as slow as 4 and 10 KB/s, or stalled for 20 s, a resumed download, and a
+  trace replaced during its download. A teammate who was removed during an upload got 404.
+- Forty accounts closed while others uploaded for them or added them to a team, 104 people added to
+  one team at once, repeated idempotency keys, logging out, and a stop during 60 uploads.
+- Listings of 34 odd names in pages of 1 to 200, another team's cursor, 200 replacements of a large
+  trace, 1,500 cached windows with `STET_MEMORY=512M`, and README.md's walkthrough.
+
+### For the owner to decide
+No rule forbids these, but they could hurt a user. The gaps above are still open too.
+
+1. **A capture that's cut short in its last ID puts a false orphan on the vendor's sheet.** Take
+   request 1234 and response 1234, and drop the file's last three bytes. The upload succeeds, and
+   the sheet has `orphan_response,12`. Should an upload warn if its last line has no line ending?
+2. **A report's pages can come from different uploads, with no sign of it.** Ann reads page 1 of
+   6,000 orphans, Bo replaces the trace with 6,000 others, and Ann's page 2 has Bo's, under the same
+   totals. No report, latency answer or sheet says which upload it's of. Should they?
+3. **A password can't be changed or reset.** A lead can't hand over either, so if theirs is lost,
+   then once their sessions end nobody can change their teams or delete their investigations. If it
+   leaks, the only cure is to close the account, which deletes the team's work.
+4. **For ten minutes after a login, `DELETE /me` closes the account even with a wrong password.**
+   After that it gets 403 without the right one. README.md doesn't say that it ever needs one.
+5. **A name doesn't show who gets a team's traces.** After `mate` closed their account, a stranger
+   took the name, and could read the traces once the lead added `mate` again. Someone may also sign
+   up as `аnn`, with a Cyrillic `а`, beside `ann`.
+6. **A deleted trace's IDs stay on the disk for a while.** One was still in the store's journal
+   after its investigation was deleted and the server restarted. The store's manual allows a day,
+   which I didn't wait for. That matters if IDs can identify subscribers.
+7. **Nothing limits what all accounts store together.** Anyone may sign up and store 1 GiB, so
+   strangers could fill the disk and stop every team's uploads. I read this, and didn't try it.
+
+### Smaller things
+- `curl -d @file` strips line endings. If a small trace's last column is an ignored one, it's then
+  read as one long header, and replaces the stored trace with one of 0 messages.
+- An upload with `Content-Range` is taken for the whole file, so a first part replaces the trace.
+- A bare quote in an ignored column, as in `19" rack`, gets the file refused, with its line.
+- A call from 23:59:59.990 to 00:00:00.010 across a leap second is shown as 20 ms, and not 1,020.
