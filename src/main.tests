@@ -732,6 +732,37 @@ test "a window's edges make no orphan, and leave no request unanswered" with sce
   })
 }
 
+// The call on line 2 waits through all of `one_second`.
+const stall = ">1@900 >2@1100 <2@1110 <1@2100"
+
+test "a window shows a call that waited through all of it" with scenarios {
+  with_server(() => {
+    (_, bo, path) = team_with_trace(stall)
+    trace = "{path}/traces/a"
+    report = bo.get("{trace}/report?{one_second}")
+    expect outline(report) == ["pair 3-4 10000", "pair 2-5 1200000"]
+    expect report.int_at("totals.pairs") == 2
+
+    figures = bo.get("{trace}/latency?{one_second}")
+    expect ["pairs", "min_us", "mean_us", "max_us"].map(field => figures.int_at("all.{field}"))
+      == [2, 10_000, 605_000, 1_200_000]
+
+    for query in ["until=2027-01-07T08:00:00.900Z", "since=2027-01-07T08:00:02.101Z"] {
+      expect outline(bo.get("{trace}/report?{query}")).is_empty()
+    }
+  })
+}
+
+test "a window leaves out calls on one side of it, backward ones and earlier unanswered ones"
+    with scenarios {
+  with_server(() => {
+    (_, bo, path) =
+      team_with_trace(">1@0 >2@500 <1@999 <2@2000 >3@2000 <3@2010 >4@2500 <4@400 >5@600")
+    expect outline(bo.get("{path}/traces/a/report?{one_second}")) == ["pair 3-5 1500000"]
+    expect bo.get("{path}/traces/a/latency?{one_second}").int_at("pairs_without_latency") == 0
+  })
+}
+
 test "a window's pages have just its own entries" with scenarios {
   set_time_limit(2m)
   with_server(() => {
