@@ -46,3 +46,17 @@ spec fn Report.flags_window_as(self, whole: Report, messages: [Message]) -> Bool
     }
   }
 }
+
+// A call that was waiting for its response at any moment of the window is shown.
+spec fn Report.shows_waiting_calls(self, whole: Report) -> Bool {
+  every pair in whole.pairs {
+    every moment: Moment {
+      if is_within(moment, @window)
+          and pair.request.timestamp.micros()
+            <= moment.micros()
+            <= pair.response.timestamp.micros() {
+        @pairs.has(pair)
+      }
+    }
+  }
+}
