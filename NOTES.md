@@ -13,8 +13,9 @@ None.
 6. A report is always of the trace as it is now, and an upload that was acknowledged isn't lost.
 7. Only an investigation's team can see or change its traces.
 8. A stored trace's messages stay as they were uploaded, and a removed one's are removed too.
-9. A report leaves out no message in its window, and each of its entries has a message in it. Its
-   totals count all of its pages. With no window, that's the whole trace.
+9. A narrowed report has exactly those of the whole report's entries that have their message in the
+   window (either one, for a pair), and the pairs that waited through all of it. Its totals count
+   all of its pages. With no window, that's the whole trace.
 10. A change edits at most 100 investigations, so closing an account finishes however many teams
     the member is on.
 11. Every request is exactly one of paired, timed out or unanswered, and no pair's latency is over
@@ -38,8 +39,8 @@ None.
   ID time out, the first response after them is late for the second, and the next isn't late.
 - `?timeout_ms=` takes just digits or `none`, so an empty value gets 400. Someone who may not set
   the timeout gets 403 or 404, even if what they sent is bad too.
-- A pair is in a window if either of its messages is. A problem or an unanswered request goes by its
-  own message alone, and not by its `open_request`, its `late_for` or the line that timed it out.
+- A pair whose clock went back is in a window only if one of its messages is. A problem doesn't go
+  by its `open_request`, its `late_for` or the line that timed it out.
 - `since` and `until` are cut to the microsecond before they're compared. Spaces around one get 400.
   A bad window gets 400 even for an outsider, as a bad `?page=` or `?timeout_ms=` does.
 - IDs are compared as text, so `7` and `07` differ, as do `a` and `A`. Spaces around a cell are

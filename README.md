@@ -110,8 +110,9 @@ A window works with `?page=` and with a timeout, and is never saved. The report 
 answer show their `since` and `until`, with null for an end that wasn't given.
 
 The whole trace is still matched, so a window's edges make no orphans and hide no reuses.
-- A pair is shown, with its full latency, if either of its messages is in the window. So **one that
-  crosses an edge counts on both sides of it,** and one that spans the whole window isn't shown.
+- A pair is shown, with its full latency, if either of its messages is in the window, or if its
+  request is before `since` and its response is at or after `until`. So **one that crosses an edge
+  counts on both sides of it.**
 - A problem or an unanswered request is shown if its own message is in the window. Its
   `open_request` or `late_for` may be outside. A request that timed out goes by when it was sent.
 
@@ -136,7 +137,8 @@ The proofs are about calls that return. They trust sign-in and the store.
 
 **Proved of a narrowed report,** for any window too (src/window_rules.stet):
 - It has just those of the whole report's entries that are in the window, unchanged and in order.
-- It leaves out no message in the window, and each of its entries has a message in it.
+- It leaves out no message in the window, and no pair that was waiting at any moment of it.
+- Each of its entries has a message in the window, or is a pair that waited through it.
 - It flags a message exactly when that's in the window, and the whole report flags it.
 - A window that takes in the whole trace changes nothing but `since` and `until`.
 

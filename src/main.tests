@@ -726,8 +726,9 @@ test "a window's edges make no orphan, and leave no request unanswered" with sce
   with_server(() => {
     (_, bo, path) = team_with_trace(">1@0 >2@900 <2@1100 >3@1900 <3@2300 <1@3000")
     trace = "{path}/traces/a"
-    expect outline(bo.get("{trace}/report?{one_second}")) == ["pair 3-4 200000", "pair 5-6 400000"]
-    expect bo.get("{trace}/latency?{one_second}").int_at("all.mean_us") == 300_000
+    expect outline(bo.get("{trace}/report?{one_second}"))
+      == ["pair 3-4 200000", "pair 5-6 400000", "pair 2-7 3000000"]
+    expect bo.get("{trace}/latency?{one_second}").int_at("all.mean_us") == 1_200_000
     expect sheet_rows(bo.get("{trace}/problems.csv?{one_second}")).is_empty()
   })
 }

@@ -49,8 +49,8 @@ pub data Report {
   unanswered: List<Unanswered> = [],
 }
 
-// Returns the entries of the whole trace's report that are about a message in the window. Matching
-// just those messages would make an orphan of each response whose request came before the window.
+// Returns the entries of the whole trace's report that belong in the window. Matching just its
+// messages would make an orphan of each response whose request came before the window.
 pub fn report_within(messages: [Message], timeout_ms: TimeoutMs?, window: Window) -> Report {
   claim result.timeout_ms == timeout_ms and result.window == window
   claim result.is_part_of(report_on(messages, timeout_ms))
@@ -70,13 +70,18 @@ pub fn report_within(messages: [Message], timeout_ms: TimeoutMs?, window: Window
   var report = report_on(messages, timeout_ms)
   spec whole = report
   report.window = window
-  report.pairs.retain(it => window.has(it.request.timestamp) or window.has(it.response.timestamp))
+  report.pairs.retain(it => it.belongs_in(window))
   report.problems.retain(it => window.has(it.message.timestamp))
   report.unanswered.retain(it => window.has(it.request.timestamp))
 
   proof places_are_real(whole, messages)
   proof window_keeps_rules(report, whole, messages)
   report
+}
+
+fn Pair.belongs_in(self, window: Window) -> Bool {
+  (sent, answered) = (@request.timestamp, @response.timestamp)
+  window.has(sent) or window.has(answered) or window.is_spanned_by(sent, answered)
 }
 
 pub fn report_on(messages: [Message], timeout_ms: TimeoutMs?) -> Report {

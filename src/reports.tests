@@ -154,11 +154,11 @@ test "no message is left out of the report, or accounted for twice" (steps: List
   expect lines.sorted() == messages_of(steps).map(message => message.line)
 }
 
-test "a pair that crosses a window's edge is kept whole, and one that spans the window isn't" {
+test "a pair that crosses a window's edge is kept whole, and so is one that spans the window" {
   messages = scripted(">c@0 >a@5 <a@10 >b@19 <b@25 <c@30")
   report = report_within(messages, none, between(10, 20))
   expect report.pairs.map(it => (it.request.line, it.response.line, it.latency_us))
-    == [(3, 4, 5), (5, 6, 6)]
+    == [(3, 4, 5), (5, 6, 6), (2, 7, 30)]
   expect report.problems.is_empty() and report.unanswered.is_empty()
 }
 
@@ -171,7 +171,8 @@ test "a reuse and an ambiguous pair stay so when the other request is outside th
   messages = scripted(">a@0 >a@10 <a@20 <a@30")
   later = report_within(messages, none, between(10, 20))
   expect problems_of(later) == ["reused_id 3"] and later.problems[0].open_request?.line == 2
-  expect later.pairs is [Pair { latency_us: some(20), ambiguous: true, .. }]
+  expect later.pairs.map(it => (it.request.line, it.latency_us, it.ambiguous))
+    == [(2, 20, true), (3, 20, true)]
 
   earlier = report_within(messages, none, between(0, 10))
   expect earlier.problems.is_empty() and earlier.pairs is [Pair { ambiguous: true, .. }]
@@ -188,17 +189,23 @@ test "a request times out by a line outside the window, and a late response by i
 
 test "a narrowed report agrees with a plain version" (steps: List<Step>, since: u16?, until: u16?) {
   (messages, timeout_ms, window) = (messages_of(steps), each_timeout(), between(since, until))
-  var lines = Set<Int>()
+  var earlier = Set<Int>(), later = Set<Int>(), lines = Set<Int>()
   for at, step in steps {
-    is_before_end = until.map(end => step.micros < end) else true
-    if step.micros >= (since else 0) and is_before_end { lines.add(messages[at].line) }
+    line = messages[at].line
+    if since is some(start) and step.micros < start { earlier.add(line) }
+    if until is some(end) and step.micros >= end { later.add(line) }
+    if not earlier.has(line) and not later.has(line) { lines.add(line) }
   }
 
   whole = plain_report(messages, timeout_ms)
   expect report_within(messages, timeout_ms, window) == Report {
     timeout_ms,
     window,
-    pairs: whole.pairs.filter(it => lines.has(it.request.line) or lines.has(it.response.line)),
+    pairs: whole.pairs.filter(it => {
+      lines.has(it.request.line)
+        or lines.has(it.response.line)
+        or (earlier.has(it.request.line) and later.has(it.response.line))
+    }),
     problems: whole.problems.filter(it => lines.has(it.message.line)),
     unanswered: whole.unanswered.filter(it => lines.has(it.request.line)),
   }

@@ -1,4 +1,4 @@
-// What `report_within` is proved to return. These rules share no code with `Window.has`.
+// What `report_within` is proved to return. These rules share no code with windows.stet.
 part of reports
 
 spec fn is_within(timestamp: Moment, window: Window) -> Bool {
@@ -6,10 +6,19 @@ spec fn is_within(timestamp: Moment, window: Window) -> Bool {
     and if window.until is some(until) { timestamp.micros() < until.micros() }
 }
 
+spec fn Pair.waited_through(self, window: Window) -> Bool {
+  window.since is some(since)
+    and window.until is some(until)
+    and @request.timestamp.micros() < since.micros()
+    and until.micros() <= @response.timestamp.micros()
+}
+
 // The lists have just those of `whole`'s entries that are in the window, unchanged and in order.
 spec fn Report.is_part_of(self, whole: Report) -> Bool {
   @pairs == whole.pairs.filter(
-    it => is_within(it.request.timestamp, @window) or is_within(it.response.timestamp, @window)
+    it => is_within(it.request.timestamp, @window)
+      or is_within(it.response.timestamp, @window)
+      or it.waited_through(@window)
   )
     and @problems == whole.problems.filter(it => is_within(it.message.timestamp, @window))
     and @unanswered == whole.unanswered.filter(it => is_within(it.request.timestamp, @window))
@@ -22,10 +31,13 @@ spec fn Report.accounts_for_window(self, messages: [Message]) -> Bool {
   }
 }
 
-// Each entry is about one of the trace's messages that's in the window.
+// Each entry is about one of the trace's messages that's in the window, or a call that waited
+// through it.
 spec fn Report.keeps_to_window(self, messages: [Message]) -> Bool {
   every pair in @pairs {
-    @holds(messages, pair.request) or @holds(messages, pair.response)
+    @holds(messages, pair.request)
+      or @holds(messages, pair.response)
+      or pair.waited_through(@window)
   }
     and every problem in @problems { @holds(messages, problem.message) }
     and every left in @unanswered { @holds(messages, left.request) }

@@ -8,3 +8,8 @@ pub fn Window.has(self, timestamp: Moment) -> Bool {
   if @until is some(until) and timestamp >= until { return false }
   true
 }
+
+// Whether the time from `start` to `end` begins before the window, and lasts until it's over.
+pub fn Window.is_spanned_by(self, start: Moment, end: Moment) -> Bool {
+  @since is some(since) and @until is some(until) and start < since and end >= until
+}

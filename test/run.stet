@@ -50,7 +50,9 @@ fn check_largest_window(api: web.Client, paired: Url, pairs: Int) {
   figures = api.get("{paired}/latency?since=2027-01-07T09:00:01%2B01:00").json()
   ensure(figures.at("all").at("pairs").int() == pairs, "a window keeps each pair that crosses it")
   report = api.get("{paired}/report?since=2027-01-07T08:00:00.5Z&until=2027-01-07T08:00:01Z").json()
-  ensure(report.at("totals").at("pairs").int() == 0, "a window with no message has no pair")
+  ensure(report.at("totals").at("pairs").int() == pairs, "a window keeps each pair that spans it")
+  after = api.get("{paired}/report?since=2027-01-07T08:00:01.5Z&until=2027-01-07T08:00:02Z").json()
+  ensure(after.at("totals").at("pairs").int() == 0, "a window after the traffic has no pair")
   sheet = api.get("{paired}/problems.csv?since=2027-01-07T08:00:01Z")
   ensure(sheet.text().lines().size == 1, "a window makes no orphan")
 }
