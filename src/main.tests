@@ -764,6 +764,39 @@ test "a window leaves out calls on one side of it, backward ones and earlier una
   })
 }
 
+test "a window shows a request whose time ran out in it" with scenarios {
+  with_server(() => {
+    (ann, bo, path) = team_with_trace(">1@799 >2@800 >2@900 >3@1200 <3@1210")
+    trace = "{path}/traces/a"
+    for (query, is_saved) in [
+      ("{one_second}&timeout_ms=200", false),
+      ("since=2027-01-07T08:00:01Z&timeout_ms=200", false),
+      (one_second, true),
+    ] {
+      if is_saved { expect set_timeout(ann, path, 200).status() == 204 }
+      report = bo.get("{trace}/report?{query}")
+      expect outline(report) == ["pair 5-6 10000", "timed_out 3", "timed_out 4"]
+      expect ["pairs", "timed_out", "reused_ids"].map(it => report.int_at("totals.{it}"))
+        == [1, 2, 0]
+      expect bo.get("{trace}/latency?{query}").int_at("timed_out") == 2
+      expect sheet_rows(bo.get("{trace}/problems.csv?{query}")) == [
+        "timed_out,2,3,2027-01-07T08:00:00.800Z,,,,,200",
+        "timed_out,2,4,2027-01-07T08:00:00.900Z,,,,,200",
+      ]
+    }
+  })
+}
+
+test "a window shows a request whose time ran out at its end, but not the late response"
+    with scenarios {
+  with_server(() => {
+    (_, bo, path) = team_with_trace(stall)
+    report = bo.get("{path}/traces/a/report?{one_second}&timeout_ms=1100")
+    expect outline(report) == ["pair 3-4 10000", "timed_out 2"]
+    expect ["orphan_responses", "late_responses"].all(it => report.int_at("totals.{it}") == 0)
+  })
+}
+
 test "a window's pages have just its own entries" with scenarios {
   set_time_limit(2m)
   with_server(() => {
