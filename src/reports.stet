@@ -59,6 +59,7 @@ pub fn report_within(messages: [Message], timeout_ms: TimeoutMs?, window: Window
 
   // However closely a team looks at a stall, they see the calls that were stuck in it.
   claim result.shows_waiting_calls(report_on(messages, timeout_ms))
+  claim result.shows_failing_calls(report_on(messages, timeout_ms))
 
   // A window makes up no problem, and hides none of its own messages'.
   claim result.flags_window_as(report_on(messages, timeout_ms), messages)

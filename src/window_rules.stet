@@ -72,3 +72,17 @@ spec fn Report.shows_waiting_calls(self, whole: Report) -> Bool {
     }
   }
 }
+
+// A request that timed out is shown if its time was running at any moment of the window.
+spec fn Report.shows_failing_calls(self, whole: Report) -> Bool {
+  every problem in whole.problems {
+    every moment: Moment {
+      if is_within(moment, @window)
+          and problem.kind is :timed_out
+          and whole.timeout_ms is some(ms)
+          and 0 <= moment.micros() - problem.message.timestamp.micros() <= ms * 1_000 {
+        @problems.has(problem)
+      }
+    }
+  }
+}
