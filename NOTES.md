@@ -14,8 +14,9 @@ None.
 7. Only an investigation's team can see or change its traces.
 8. A stored trace's messages stay as they were uploaded, and a removed one's are removed too.
 9. A narrowed report has exactly those of the whole report's entries that have their message in the
-   window (either one, for a pair), and the pairs that waited through all of it. Its totals count
-   all of its pages. With no window, that's the whole trace.
+   window (either one, for a pair), the pairs that waited through all of it, and the timed-out
+   requests from before it whose time ran out at or after `since`. Its totals count all of its
+   pages. With no window, that's the whole trace.
 10. A change edits at most 100 investigations, so closing an account finishes however many teams
     the member is on.
 11. Every request is exactly one of paired, timed out or unanswered, and no pair's latency is over

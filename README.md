@@ -114,7 +114,11 @@ The whole trace is still matched, so a window's edges make no orphans and hide n
   request is before `since` and its response is at or after `until`. So **one that crosses an edge
   counts on both sides of it.**
 - A problem or an unanswered request is shown if its own message is in the window. Its
-  `open_request` or `late_for` may be outside. A request that timed out goes by when it was sent.
+  `open_request` or `late_for` may be outside.
+- A `timed_out` request from before `since` is shown too, if its timestamp plus the timeout is at or
+  after `since`. So it may also count in more than one window.
+- **A request that was sent before the window, and left unanswered, isn't shown in it.** Give a
+  timeout to see the calls that were lost.
 
 ## What's proved, and what's tested
 The proofs are about calls that return. They trust sign-in and the store.
@@ -138,8 +142,11 @@ The proofs are about calls that return. They trust sign-in and the store.
 **Proved of a narrowed report,** for any window too (src/window_rules.stet):
 - It has just those of the whole report's entries that are in the window, unchanged and in order.
 - It leaves out no message in the window, and no pair that was waiting at any moment of it.
-- Each of its entries has a message in the window, or is a pair that waited through it.
-- It flags a message exactly when that's in the window, and the whole report flags it.
+- It leaves out no timed-out request whose time was running at any moment of the window.
+- Each of its entries has a message in the window, or is a pair that waited through it, or is a
+  timed-out request from before it whose time ran out at or after `since`.
+- It flags a message exactly when the whole report does, and that's in the window or is such a
+  timed-out request.
 - A window that takes in the whole trace changes nothing but `since` and `until`.
 
 **Proved of both kinds of report:**

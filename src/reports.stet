@@ -61,7 +61,7 @@ pub fn report_within(messages: [Message], timeout_ms: TimeoutMs?, window: Window
   claim result.shows_waiting_calls(report_on(messages, timeout_ms))
   claim result.shows_failing_calls(report_on(messages, timeout_ms))
 
-  // A window makes up no problem, and hides none of its own messages'.
+  // A window makes up no problem, and hides none that belongs in it.
   claim result.flags_window_as(report_on(messages, timeout_ms), messages)
 
   claim if every message in messages { is_within(message.timestamp, window) } {
@@ -72,7 +72,7 @@ pub fn report_within(messages: [Message], timeout_ms: TimeoutMs?, window: Window
   spec whole = report
   report.window = window
   report.pairs.retain(it => it.belongs_in(window))
-  report.problems.retain(it => window.has(it.message.timestamp))
+  report.problems.retain(it => it.belongs_in(window, timeout_ms))
   report.unanswered.retain(it => window.has(it.request.timestamp))
 
   proof places_are_real(whole, messages)
@@ -83,6 +83,13 @@ pub fn report_within(messages: [Message], timeout_ms: TimeoutMs?, window: Window
 fn Pair.belongs_in(self, window: Window) -> Bool {
   (sent, answered) = (@request.timestamp, @response.timestamp)
   window.has(sent) or window.has(answered) or window.is_spanned_by(sent, answered)
+}
+
+fn Problem.belongs_in(self, window: Window, timeout_ms: TimeoutMs?) -> Bool {
+  if window.has(@message.timestamp) { return true }
+  @kind is :timed_out
+    and timeout_ms is some(ms)
+    and window.opens_within(Duration.from_ms(ms), @message.timestamp)
 }
 
 pub fn report_on(messages: [Message], timeout_ms: TimeoutMs?) -> Report {

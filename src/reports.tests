@@ -183,8 +183,12 @@ test "a request times out by a line outside the window, and a late response by i
   earlier = report_within(messages, 1, between(none, 10))
   expect problems_of(earlier) == ["timed_out 2"] and earlier.unanswered.is_empty()
 
-  later = report_within(messages, 1, between(10, none))
+  later = report_within(messages, 1, between(1_001, none))
   expect problems_of(later) == ["orphan_response 3"] and later.problems[0].late_for?.line == 2
+
+  // The request's time runs out at 1,000.
+  expect problems_of(report_within(messages, 1, between(each(10, 1_000), none)))
+    == ["timed_out 2", "orphan_response 3"]
 }
 
 test "a narrowed report agrees with a plain version" (steps: List<Step>, since: u16?, until: u16?) {
@@ -197,6 +201,13 @@ test "a narrowed report agrees with a plain version" (steps: List<Step>, since: 
     if not earlier.has(line) and not later.has(line) { lines.add(line) }
   }
 
+  var running = Set<Int>()
+  for at, step in steps {
+    if Int(step.micros) + 1_000 * (timeout_ms else break) >= (since else break) {
+      running.add(messages[at].line)
+    }
+  }
+
   whole = plain_report(messages, timeout_ms)
   expect report_within(messages, timeout_ms, window) == Report {
     timeout_ms,
@@ -206,7 +217,10 @@ test "a narrowed report agrees with a plain version" (steps: List<Step>, since: 
         or lines.has(it.response.line)
         or (earlier.has(it.request.line) and later.has(it.response.line))
     }),
-    problems: whole.problems.filter(it => lines.has(it.message.line)),
+    problems: whole.problems.filter(it => {
+      line = it.message.line
+      lines.has(line) or (it.kind is :timed_out and earlier.has(line) and running.has(line))
+    }),
     unanswered: whole.unanswered.filter(it => lines.has(it.request.line)),
   }
 }

@@ -13,6 +13,15 @@ spec fn Pair.waited_through(self, window: Window) -> Bool {
     and until.micros() <= @response.timestamp.micros()
 }
 
+// Whether a problem of this kind, whose message is at `timestamp`, is a request from before the
+// window whose time hadn't run out before it.
+spec fn Report.carries_over(self, kind: ProblemKind, timestamp: Moment) -> Bool {
+  kind is :timed_out
+    and @window.since is some(since)
+    and @timeout_ms is some(ms)
+    and timestamp.micros() < since.micros() <= timestamp.micros() + ms * 1_000
+}
+
 // The lists have just those of `whole`'s entries that are in the window, unchanged and in order.
 spec fn Report.is_part_of(self, whole: Report) -> Bool {
   @pairs == whole.pairs.filter(
@@ -20,7 +29,9 @@ spec fn Report.is_part_of(self, whole: Report) -> Bool {
       or is_within(it.response.timestamp, @window)
       or it.waited_through(@window)
   )
-    and @problems == whole.problems.filter(it => is_within(it.message.timestamp, @window))
+    and @problems == whole.problems.filter(
+      it => is_within(it.message.timestamp, @window) or @carries_over(it.kind, it.message.timestamp)
+    )
     and @unanswered == whole.unanswered.filter(it => is_within(it.request.timestamp, @window))
 }
 
@@ -32,14 +43,16 @@ spec fn Report.accounts_for_window(self, messages: [Message]) -> Bool {
 }
 
 // Each entry is about one of the trace's messages that's in the window, or a call that waited
-// through it.
+// through it, or a timed-out request that carries over into it.
 spec fn Report.keeps_to_window(self, messages: [Message]) -> Bool {
   every pair in @pairs {
     @holds(messages, pair.request)
       or @holds(messages, pair.response)
       or pair.waited_through(@window)
   }
-    and every problem in @problems { @holds(messages, problem.message) }
+    and every problem in @problems {
+      @holds(messages, problem.message) or @carries_over(problem.kind, problem.message.timestamp)
+    }
     and every left in @unanswered { @holds(messages, left.request) }
 }
 
@@ -49,12 +62,14 @@ spec fn Report.holds(self, messages: [Message], place: Place) -> Bool {
   }
 }
 
-// A message is flagged exactly when it's in the window, and `whole` flags it in the same way.
+// A message is flagged exactly when `whole` flags it in the same way, and it's in the window or
+// carries over into it.
 spec fn Report.flags_window_as(self, whole: Report, messages: [Message]) -> Bool {
   every message in messages {
     every kind: ProblemKind {
       @flags(message, kind)
-        == (is_within(message.timestamp, @window) and whole.flags(message, kind))
+        == (whole.flags(message, kind)
+          and (is_within(message.timestamp, @window) or @carries_over(kind, message.timestamp)))
     }
   }
 }

@@ -13,3 +13,8 @@ pub fn Window.has(self, timestamp: Moment) -> Bool {
 pub fn Window.is_spanned_by(self, start: Moment, end: Moment) -> Bool {
   @since is some(since) and @until is some(until) and start < since and end >= until
 }
+
+// Whether the window opens after `start`, and no more than `wait` after it.
+pub fn Window.opens_within(self, wait: Duration, start: Moment) -> Bool {
+  @since is some(since) and start < since and since - start <= wait
+}

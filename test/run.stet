@@ -39,10 +39,20 @@ fn check_largest_timeout(api: web.Client, id: Str) {
   sheet = api.request("{trace}/problems.csv", web.Request { max_body: 64 << 20 })
   ensure(sheet.text().count(",86400000\r\n") == 2 * lost - 1, "the sheet has each problem")
 
-  // The clock passes through this minute once in each 86,400 lines.
-  minute = api.get("{trace}/problems.csv?since=2027-01-07T12:00:00Z&until=2027-01-07T12:01:00Z")
+  // The clock passes through this minute once in each 86,400 lines. Each request from earlier in
+  // the day still has time then, so its timeout is shown too, but not its reuse.
+  minute = api.request(
+    "{trace}/problems.csv?since=2027-01-07T12:00:00Z&until=2027-01-07T12:01:00Z",
+    web.Request { max_body: 64 << 20 },
+  )
+
   in_minute = file.count("T12:00:")
-  ensure(minute.text().count(",86400000\r\n") == 2 * in_minute, "a window has just its problems")
+  earlier = ["T0", "T10", "T11"].sum(hours => file.count(hours))
+  ensure(minute.text().count("reused_id") == in_minute, "a window has just its own reuses")
+  ensure(
+    minute.text().count(",86400000\r\n") == 2 * in_minute + earlier,
+    "a window has just its problems",
+  )
 }
 
 // Each of the trace's requests is at 08:00:00, and its response is a second later.
