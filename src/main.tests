@@ -1057,6 +1057,23 @@ test "no sequence of requests breaks a rule" (seed: request_search.Seed) with sc
   request_search.run(with_server, seed, set_up_team)
 }
 
+fn close_with(client: TestClient, password: Str) -> Reply {
+  client.call("DELETE", "/me", json.object().put("password", password).finish())
+}
+
+fn close_account(client: TestClient) -> Reply { close_with(client, "{client.name} password") }
+
+test "a new session needs the password to delete the account" with scenarios {
+  with_server(() => {
+    cy = sign_up("cy")
+    expect close_with(cy, "not his password").status() == 403
+    expect cy.delete("/me").status() == 403
+    expect cy.get("/investigations").status() == 200
+    expect close_account(cy).status() == 204
+    expect cy.get("/investigations").status() == 401
+  })
+}
+
 test "an old session needs the password to delete the account" with scenarios {
   with_server(() => {
     ann = sign_up("ann")
