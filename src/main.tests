@@ -1083,6 +1083,39 @@ test "an old session needs the password to delete the account" with scenarios {
   })
 }
 
+table Attempt | body: Str {
+  right       | `{"password":"ann password"}`
+  wrong       | `{"password":"Ann password"}`
+  anothers    | `{"password":"bo password"}`
+  empty       | `{"password":""}`
+  null        | `{"password":null}`
+  number      | `{"password":5}`
+  left_out    | `{}`
+  no_body     | ""
+}
+
+// Each attempt comes some seconds after the last, and may follow a new login.
+data Closing { seconds: u16, logs_in: Bool, attempt: Attempt }
+type Closings = List<Closing> where it.size <= 5
+
+test "an account is closed by its own password alone, however old the session is" (
+  closings: Closings,
+) with scenarios {
+  with_server(() => {
+    var ann = sign_up("ann")
+    _ = sign_up("bo")
+    for closing in closings {
+      if closing.logs_in { ann = log_in("ann") }
+      wait(1s * Int(closing.seconds))
+      is_right = closing.attempt is :right
+      expect ann.call("DELETE", "/me", closing.attempt.body).status()
+        == if is_right { 204 } else { 403 }
+      expect ann.get("/investigations").status() == if is_right { 401 } else { 200 }
+      if is_right { return }
+    }
+  })
+}
+
 test "a lead's investigations go with their account, but a teammate's uploads stay" with scenarios {
   with_server(() => {
     (ann, bo) = (sign_up("ann"), sign_up("bo"))
