@@ -29,6 +29,7 @@ None.
 14. A report, its figures and its sheet always go by the window asked for, which is never saved.
 15. A window only chooses among the whole trace's entries, so rules 1 to 5, 11 and 12 go by the
     whole trace. One that takes in the whole trace changes nothing but `since` and `until`.
+16. Closing an account always needs its password.
 
 ## Other rules
 - "Before" and "later" go by line. If a response has an earlier timestamp than its request, they

@@ -60,7 +60,8 @@ investigation's team, and anyone else gets 404.
 | Route | Does |
 |-|-|
 | `POST /join`, `POST /login` | Takes a `name` and a `password`, and returns a `token` |
-| `POST /logout`, `DELETE /me` | Ends the session, or closes the account |
+| `POST /logout` | Ends the session |
+| `DELETE /me` | Closes the account. It always needs the right `password`, or gets 403 |
 | `POST /investigations` | Starts one with a `title`. You are its lead |
 | `GET /investigations` | Lists those that you're on. Pass its `next` as `?from=` for more |
 | `GET`, `DELETE /investigations/:id` | Shows its title, team and `timeout_ms`, or deletes it (lead only) |
@@ -201,6 +202,7 @@ that reads them returns the same ones in the same order.
 - That each route makes the team check before it reveals anything, such as a trace's name or an
   investigation's title or team.
 - That a deleted trace's file and messages are erased in the end.
+- That closing an account needs its password, and that guesses at that are limited.
 - That a closed account's investigations are deleted, and that it's taken off every team.
 - That an acknowledged upload survives crashes, power losses and a full disk.
 - The largest trace, through the built server.

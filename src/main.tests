@@ -11,9 +11,12 @@ import server/two_worlds
 
 fn with_server(scenario: fn()) { scenarios.run(main, scenario) }
 
-fn sign_up(name: Str) -> TestClient {
-  as_user(name).with_login(anonymous().post("/join", "name={name}&password={name}+password", :form))
+fn sign_up_with(name: Str, password: Str) -> TestClient {
+  login = json.object().put("name", name).put("password", password).finish()
+  as_user(name).with_login(anonymous().post("/join", login))
 }
+
+fn sign_up(name: Str) -> TestClient { sign_up_with(name, "{name} password") }
 
 fn log_in(name: Str) -> TestClient {
   as_user(name)
@@ -1025,13 +1028,17 @@ test "another team's trace makes no difference to a report" with scenarios {
 fn set_up_team(name: Str) -> Customer {
   (lead, teammate, spare) = (sign_up(name), sign_up("{name}_mate"), sign_up("{name}_spare"))
   second_session = log_in(name)
+
+  // This one has the lead's password, so that the search can send their closing as the lead's.
+  closer = sign_up_with("{name}_closer", "{name} password")
   path = investigate(lead)
-  for member in [teammate, spare] {
+  for member in [teammate, spare, closer] {
     expect lead.put("{path}/team/{member.name}", "").status() == 204
   }
 
   expect teammate.put("{path}/traces/{name}.csv", capture.replace("99", name), :text).status()
     == 201
+  expect close_with(closer, "{name} password").status() == 204
 
   Customer {
     people: [lead, teammate],
@@ -1116,6 +1123,19 @@ test "an account is closed by its own password alone, however old the session is
   })
 }
 
+test "guesses at the password that closes an account are limited" with scenarios {
+  with_server(() => {
+    ann = sign_up("ann")
+    statuses = tasks.map_index(20, i => close_with(ann, "guess {i}").status())
+
+    // Five are tried at once, and two more after a wait.
+    expect statuses.count(it => it == 403) == 7 and statuses.count(it => it == 429) == 13
+
+    wait(day)
+    expect close_account(ann).status() == 204
+  })
+}
+
 test "a lead's investigations go with their account, but a teammate's uploads stay" with scenarios {
   with_server(() => {
     (ann, bo) = (sign_up("ann"), sign_up("bo"))
@@ -1126,7 +1146,7 @@ test "a lead's investigations go with their account, but a teammate's uploads st
       expect ann.put("{path}/traces/t", capture, :text).status() == 201
     }
 
-    expect ann.delete("/me").status() == 204
+    expect close_account(ann).status() == 204
     expect becomes_true(1m, () => bo.get(anns).status() == 404)
     expect bo.get(bos).int_at("team.size") == 1
     expect bo.get("{bos}/traces/t").body == capture
@@ -1147,7 +1167,7 @@ test "a closed account is cleaned up, however many teams it's on" with scenarios
       expect bo.put("{investigate(bo)}/team/ann", "").status() == 204
     }
 
-    expect ann.delete("/me").status() == 204
+    expect close_account(ann).status() == 204
     wait(1m)
     expect bo.get("/investigations?limit=200").int_at("investigations.size") == joined
   })

@@ -10,6 +10,8 @@ data Joined is Json { token: Text }
 data NewInvestigation is Json { title: Text }
 data Started is Json { id: Text }
 
+const password = "a long password"
+
 pub const max_trace_bytes = 10 << 20
 pub const header = "timestamp,direction,transaction_id\n"
 
@@ -27,7 +29,7 @@ pub fn start(shows_log: Bool) -> exec.Child {
 pub fn sign_up(name: Str) -> web.Client {
   url = settings.url("URL") else panic("URL isn't set")
   guest = web.Client { site: web.site(url) }
-  login = Login { name, password: "a long password" }
+  login = Login { name, password }
   token = guest.post_json<Joined>("/join", json.encode(login)).token
   web.Client { site: web.site(url), auth: web.bearer_from_secret(copy token, url) }
 }
@@ -43,6 +45,14 @@ pub fn add_teammate(lead: web.Client, id: Str, name: Str) {
 
 pub fn put(file: Str) -> web.Request {
   web.Request { method: "PUT", body: :bytes("text/csv", file) }
+}
+
+pub fn close_account(member: web.Client) {
+  body = json.object().put("password", password).finish()
+  _ = member.request("/me", web.Request {
+    method: "DELETE",
+    body: :bytes("application/json", body),
+  })
 }
 
 pub fn ensure(holds: Bool, expectation: Str) {

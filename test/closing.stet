@@ -30,7 +30,7 @@ fn main() {
     })
   }
 
-  _ = ann.request("/me", web.Request { method: "DELETE" })
+  built.close_account(ann)
   ensure(disappears(bo, "/investigations/{id}"), "Ann's investigation goes with her account")
   _ = exec.stop(server, :kill, 0s)
 }
