@@ -1136,6 +1136,64 @@ test "guesses at the password that closes an account are limited" with scenarios
   })
 }
 
+test "a lead can't close their account until they have no teammate" with scenarios {
+  with_server(() => {
+    (ann, bo) = (sign_up("ann"), sign_up("bo"))
+    (alone, path) = (investigate(ann), investigate(ann))
+    expect ann.put("{path}/team/bo", "").status() == 204
+    expect bo.put("{path}/traces/h", trace_of(stall), :text).status() == 201
+
+    expect close_with(ann, "not her password").status() == 403
+    refused = close_account(ann)
+    expect refused.status() == 409 and refused.text_at("error") == "has_teammates"
+    id = path.trim_prefix("/investigations/")
+    expect refused.text_at("message")
+      == "you lead the investigation {id}, so delete it or remove its teammates first"
+
+    for _ in 0..2 {
+      wait(1m)
+      expect ann.get(alone).status() == 200
+      expect outline(bo.get("{path}/traces/h/report")) == ["pair 3-4 10000", "pair 2-5 1200000"]
+      kill()
+      start([])
+    }
+
+    expect ann.delete("{path}/team/bo").status() == 204
+    expect close_account(ann).status() == 204
+    expect becomes_true(1m, () => count_files_containing("00.900Z,request,1") == 0)
+  })
+}
+
+test "a teammate may close their account, and then their lead may at once" with scenarios {
+  with_server(() => {
+    (ann, bo) = (sign_up("ann"), sign_up("bo"))
+    path = investigate(ann)
+    expect ann.put("{path}/team/bo", "").status() == 204
+    expect bo.put("{path}/traces/t", capture, :text).status() == 201
+
+    simulate(only: [], () => {
+      expect close_account(bo).status() == 204
+      expect ann.get("{path}/traces/t").body == capture
+      expect close_account(ann).status() == 204
+    })
+
+    expect becomes_true(1m, () => count_files_containing("17,retry") == 0)
+  })
+}
+
+test "of a closing and a new teammate at the same moment, just one goes through" with scenarios {
+  with_server(() => {
+    (ann, bo) = (sign_up("ann"), sign_up("bo"))
+    path = investigate(ann)
+    statuses = simulate(only: [], () => tasks.map_index(2, i => {
+      if i == 0 { close_account(ann).status() } else { ann.put("{path}/team/bo", "").status() }
+    }))
+
+    wait(1m)
+    expect (statuses[0], statuses[1], bo.get(path).status()) is (409, 204, 200) | (204, 401, 404)
+  })
+}
+
 test "a lead's investigations go with their account, but a teammate's uploads stay" with scenarios {
   with_server(() => {
     (ann, bo) = (sign_up("ann"), sign_up("bo"))
