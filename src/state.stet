@@ -285,6 +285,8 @@ fn State.sweep(edit self, edit _tx: Tx, version: Str) {
 // What they led is deleted first, and then they're taken off other teams. Returns false if there
 // was nothing left to do.
 pub fn State.clean_up_member(edit self, tx: Tx) -> Bool {
+  claim @keeps_teams_of(old self, tx)
+
   // A new table won't compile until it's listed here.
   State { investigations: _, traces: _, batches: _, discarded: _ } = self
   led = @investigations.all_with_key(it => it.lead, tx.user_id).limit(max_edits_per_change).keys()
@@ -306,6 +308,16 @@ pub fn State.clean_up_member(edit self, tx: Tx) -> Bool {
     @investigations.all_with_key(it => it.team, tx.user_id).limit(max_edits_per_change).keys()
   for id in joined { @remove_teammate(id, tx.user_id) }
   not joined.is_empty()
+}
+
+// Whether each of `before`'s investigations is still there, if one of its teammates has an account.
+spec fn State.keeps_teams_of(self, before: State, tx: Tx) -> Bool {
+  every id: Text {
+    if before.investigations.row(id) is some(investigation)
+        and any member in investigation.teammates { tx.members.get(member) is not none } {
+      @investigations.row(id) is not none
+    }
+  }
 }
 
 pub State is saved_state.Stored {
@@ -338,6 +350,15 @@ pub State is saved_state.Stored {
 
     kept_none_left = tx.keeps_rule("an investigation's traces are deleted with it", none_left)
     proved require kept_none_left
+
+    // Someone whose account is closed stays in `teammates` until they're cleaned up.
+    spares_teams = investigations.all_changes(before.investigations, (_, was, now) => {
+      (some(deleted), none) = (was, now) else return true
+      tx.members.get(deleted.lead) is not none
+        or deleted.teammates.all(member => tx.members.get(member) is none)
+    })
+
+    tx.guard_rule("an investigation that has a teammate outlasts its lead's account", spares_teams)
 
     // The cache goes by version, so a trace that changed and kept its version would be stale there.
     new_version = traces.all_changes(before.traces, (_, _, now) => {

@@ -1,5 +1,6 @@
 // These tests break each rule in `State.rules` on purpose. The routes never do, so nothing else
 // would notice if a rule were weakened or removed.
+import server/members
 import ./samples
 
 // Ann leads the investigation "a", and Bo and Di are on its team. It has the trace "t", which
@@ -87,6 +88,28 @@ test "only its team changes an investigation's traces" {
 
 test "an investigation's traces are deleted with it" {
   expect not is_allowed("ann", (state, _) => state.investigations.remove("a"))
+}
+
+// Adds an account, and returns its id.
+fn add_member(edit tx: Tx, name: Str) -> Text {
+  members.add_account(edit tx, name, members.no_password(), database).id
+}
+
+test "an investigation that has a teammate outlasts its lead's account" {
+  (has_lead, has_teammate) = (each(true, false), each(true, false))
+  var accounts = saved_state.fake_tx("", Moment.epoch())
+  (ann, bo) = (add_member(edit accounts, "ann"), add_member(edit accounts, "bo"))
+  lead = if has_lead { ann } else { "closed" }
+  var before = State {}, tx = saved_state.fake_tx(lead, Moment.epoch())
+  tx.members = accounts.members
+  add_investigation(edit before, "a", lead)
+  before.add_teammate("a", "also closed")
+  if has_teammate { before.add_teammate("a", bo) }
+
+  var after = copy before
+  after.remove_investigation(tx, "a")
+  saved_state.run_rules(before, after, edit tx)
+  expect (tx.broken_rule is none) == (has_lead or not has_teammate)
 }
 
 test "a trace that changes gets a version of its own" {
