@@ -29,7 +29,9 @@ None.
 14. A report, its figures and its sheet always go by the window asked for, which is never saved.
 15. A window only chooses among the whole trace's entries, so rules 1 to 5, 11 and 12 go by the
     whole trace. One that takes in the whole trace changes nothing but `since` and `until`.
-16. Closing an account always needs its password.
+16. Closing an account always needs its password, which is checked before anything else.
+17. Closing an account never deletes an investigation that has a teammate, even one added at the
+    same moment.
 
 ## Other rules
 - "Before" and "later" go by line. If a response has an earlier timestamp than its request, they
@@ -61,8 +63,11 @@ None.
 - Anyone may sign up, but not with an `@` after a name's first character, since nothing here
   confirms an email address. An older account with such a name works, but can't be added to a team.
 - A lead adds teammates by name, without their consent. A lead can't leave or hand over.
-- When a lead closes their account, their investigations are deleted for the whole team, in
-  the background. What a teammate uploaded stays when they leave.
+- When a member closes their account, the investigations that they lead alone are deleted in the
+  background. What a teammate uploaded stays when they leave.
+- A teammate who has closed their own account doesn't stop their lead's closing.
+- If an earlier release closed a lead's account and hadn't yet deleted their team's investigation,
+  the team keeps it, with no lead.
 - A member leads at most 1,000 investigations, each with at most 100 teammates. Their traces count
   against the lead, who may have 5,000 of them and 1 GiB in all, so one teammate can use that up.
 - A title or a trace's name has 1 to 200 characters. A name can't be `.` or `..`, or have a slash

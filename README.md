@@ -61,7 +61,7 @@ investigation's team, and anyone else gets 404.
 |-|-|
 | `POST /join`, `POST /login` | Takes a `name` and a `password`, and returns a `token` |
 | `POST /logout` | Ends the session |
-| `DELETE /me` | Closes the account. It always needs the right `password`, or gets 403 |
+| `DELETE /me` | Takes the `password`, and closes the account |
 | `POST /investigations` | Starts one with a `title`. You are its lead |
 | `GET /investigations` | Lists those that you're on. Pass its `next` as `?from=` for more |
 | `GET`, `DELETE /investigations/:id` | Shows its title, team and `timeout_ms`, or deletes it (lead only) |
@@ -79,6 +79,15 @@ A report has `totals`, and three lists: `pairs`, `problems`, and the requests th
 
 If several requests with one ID are open, a response goes to the oldest, and their pairs are marked
 `ambiguous`. The latency figures are given for `all` pairs, and for the `unambiguous` ones alone.
+
+## Closing an account
+`DELETE /me` always needs the right password, as in `{"password": "a long password"}`. A wrong or
+missing one gets 403, and guesses are limited.
+
+It then gets 409, and changes nothing, while you lead an investigation that has a teammate. The
+message gives the ID of one. Delete it or remove its teammates first. **The investigations that you
+lead alone are deleted with the account.** Being only a teammate never stops a closing, and what you
+uploaded stays with that team.
 
 ## Timeouts
 With no timeout, one lost response spoils its ID for the rest of the trace: each later request is
@@ -185,7 +194,10 @@ data that an earlier release saved.
 It's also proved that the code that stores a trace's messages stores them all, and that the code
 that reads them returns the same ones in the same order.
 
+It's proved that the cleanup after a closed account deletes no investigation that has a teammate.
+
 **Checked as the server runs,** and not proved:
+- No other change deletes an investigation that has a teammate, once its lead's account is closed.
 - A trace's line numbers go up, a new version isn't already in use, and only queued messages are
   erased. The proofs above rely on these, and a request or a job that breaks one is stopped.
 - A change edits at most 100 investigations.
@@ -203,7 +215,8 @@ that reads them returns the same ones in the same order.
   investigation's title or team.
 - That a deleted trace's file and messages are erased in the end.
 - That closing an account needs its password, and that guesses at that are limited.
-- That a closed account's investigations are deleted, and that it's taken off every team.
+- That a lead who has a teammate can't close their account, even if that one is added just then.
+- That what a closed account led alone is deleted, and that it's taken off every team.
 - That an acknowledged upload survives crashes, power losses and a full disk.
 - The largest trace, through the built server.
 

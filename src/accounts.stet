@@ -1,5 +1,6 @@
 // Signing up, logging in and leaving.
 import error
+import json { Json }
 import server/account
 import server/http { Anyone, NoLimit, Request, Response, SignedIn }
 import server/members
@@ -45,8 +46,21 @@ fn log_out(caller: SignedIn<Text>, request: Request) -> Response {
   members.log_out(request, caller, database)
 }
 
-// A session isn't enough for this, however new it is.
+// The same fields as `http.coded_errors` sends. An `error.Error`'s message can't hold an id.
+data Refusal is Json { error: Text, message: Text }
+
 fn leave(caller: SignedIn<Text>, request: Request) -> Response {
-  password = account.password_if_sent(request)
-  members.delete_account(request, caller, password, database, password_grace: 0s)
+  // A session isn't enough for this, however new it is.
+  members.confirm_caller(request, caller, account.password_if_sent(request), database, grace: 0s)
+
+  // One change checks and closes, so no teammate can be added in between.
+  database.write(request, caller, (state, tx) => {
+    if state.led_with_teammate(tx) is some(id) {
+      message = "you lead the investigation {id}, so delete it or remove its teammates first"
+      return http.json(409, json.encode(Refusal { error: "has_teammates", message }))
+    }
+
+    members.remove_account(edit tx, tx.user_id, members.as_self(), database)
+    http.empty(204)
+  })
 }

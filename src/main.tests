@@ -1194,18 +1194,19 @@ test "of a closing and a new teammate at the same moment, just one goes through"
   })
 }
 
-test "a lead's investigations go with their account, but a teammate's uploads stay" with scenarios {
+test "what a member leads alone goes with their account, but their uploads to a team stay"
+    with scenarios {
   with_server(() => {
     (ann, bo) = (sign_up("ann"), sign_up("bo"))
     (anns, bos) = (investigate(ann), investigate(bo))
-    expect ann.put("{anns}/team/bo", "").status() == 204
     expect bo.put("{bos}/team/ann", "").status() == 204
     for path in [anns, bos] {
       expect ann.put("{path}/traces/t", capture, :text).status() == 201
     }
 
+    expect count_files_containing("17,retry") == 2
     expect close_account(ann).status() == 204
-    expect becomes_true(1m, () => bo.get(anns).status() == 404)
+    expect becomes_true(1m, () => count_files_containing("17,retry") == 1)
     expect bo.get(bos).int_at("team.size") == 1
     expect bo.get("{bos}/traces/t").body == capture
   })
@@ -1218,7 +1219,7 @@ test "a closed account is cleaned up, however many teams it's on" with scenarios
   with_server(() => {
     (ann, bo) = (sign_up("ann"), sign_up("bo"))
     for _ in 0..led {
-      expect ann.put("{investigate(ann)}/team/bo", "").status() == 204
+      expect ann.put("{investigate(ann)}/traces/t", capture, :text).status() == 201
     }
 
     for _ in 0..joined {
@@ -1227,6 +1228,7 @@ test "a closed account is cleaned up, however many teams it's on" with scenarios
 
     expect close_account(ann).status() == 204
     wait(1m)
+    expect count_files_containing("17,retry") == 0
     expect bo.get("/investigations?limit=200").int_at("investigations.size") == joined
   })
 }

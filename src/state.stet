@@ -23,6 +23,13 @@ pub fn Investigation.includes(self, member: Str) -> Bool {
   member == @lead or @teammates.has(member)
 }
 
+// Someone whose account is closed stays in `teammates` until they're cleaned up, but doesn't count.
+fn Investigation.has_teammate(self, tx: Tx) -> Bool {
+  claim result == any member in @teammates { tx.members.get(member) is not none }
+
+  @teammates.any(member => tx.members.get(member) is not none)
+}
+
 data InvestigationIndexes { lead: store.Index<Text>, team: store.Index<Text> }
 
 InvestigationIndexes is store.Indexes<Text, Investigation> {
@@ -113,6 +120,15 @@ pub fn State.titles_for(self, member: Str, cursor: Str, limit: Int) -> store.Pag
   rows.page<(Text, Text)>(cursor, limit, (id, investigation) => (id, investigation.title))
 }
 
+// Returns the id of an investigation that has a teammate, and is led by whoever the change is for.
+pub fn State.led_with_teammate(self, tx: Tx) -> Text? {
+  for row in @investigations.all_with_key(it => it.lead, tx.user_id) {
+    if row.value().has_teammate(tx) { return row.key() }
+  }
+
+  none
+}
+
 pub fn State.add_teammate(edit self, id: Str, member: Str) {
   _ = @investigations.update(id, it => if not it.includes(member) { it.teammates.push(member) })
 }
@@ -127,6 +143,8 @@ pub fn State.set_timeout(edit self, id: Str, timeout_ms: TimeoutMs?) {
 
 pub fn State.remove_investigation(edit self, tx: Tx, id: Str) {
   claim @traces.count_in(:under(id)) == 0
+  claim @investigations.row(id) is none
+  claim @investigations.differs_only_at((old self).investigations, id)
   claim if (old self).is_valid() { @is_valid() }
   claim @only_removes_traces(old self)
 
@@ -282,30 +300,44 @@ fn State.sweep(edit self, edit _tx: Tx, version: Str) {
 }
 
 // Does one change's share of cleaning up after a removed member, who is the one that `tx` is for.
-// What they led is deleted first, and then they're taken off other teams. Returns false if there
-// was nothing left to do.
+// What they led alone is deleted first, and then they're taken off other teams. Returns false if
+// there was nothing left to do.
 pub fn State.clean_up_member(edit self, tx: Tx) -> Bool {
   claim @keeps_teams_of(old self, tx)
 
   // A new table won't compile until it's listed here.
   State { investigations: _, traces: _, batches: _, discarded: _ } = self
-  led = @investigations.all_with_key(it => it.lead, tx.user_id).limit(max_edits_per_change).keys()
-  for id in led {
+  var deleted = 0
+  for id in @investigations.all_with_key(it => it.lead, tx.user_id).keys() {
     invariant if (old self).is_valid() { @is_valid() }
     invariant @only_removes_traces(old self)
+    invariant @keeps_teams_of(old self, tx)
+    invariant every other: Text {
+      @investigations.row(other) is none
+        or identical(@investigations.row(other), (old self).investigations.row(other))
+    }
+
     invariant every gone: Text {
       if (old self).investigations.row(gone) is not none and @investigations.row(gone) is none {
         @traces.count_in(:under(gone)) == 0
       }
     }
 
+    // An earlier release let a lead close their account while they had teammates.
+    if @investigations.get(id)?.has_teammate(tx) == true { continue }
+
     @remove_investigation(tx, id)
+    deleted += 1
+    if deleted == max_edits_per_change { break }
   }
 
-  if not led.is_empty() { return true }
+  if deleted > 0 { return true }
 
-  joined =
-    @investigations.all_with_key(it => it.team, tx.user_id).limit(max_edits_per_change).keys()
+  on_team = @investigations.all_with_key(it => it.team, tx.user_id)
+  joined = on_team.page<Text>("", max_edits_per_change, (id, investigation) => {
+    if investigation.lead == tx.user_id { none } else { id }
+  }).items
+
   for id in joined { @remove_teammate(id, tx.user_id) }
   not joined.is_empty()
 }
@@ -351,7 +383,6 @@ pub State is saved_state.Stored {
     kept_none_left = tx.keeps_rule("an investigation's traces are deleted with it", none_left)
     proved require kept_none_left
 
-    // Someone whose account is closed stays in `teammates` until they're cleaned up.
     spares_teams = investigations.all_changes(before.investigations, (_, was, now) => {
       (some(deleted), none) = (was, now) else return true
       tx.members.get(deleted.lead) is not none

@@ -262,3 +262,22 @@ test "a removed member's cleanup keeps the rules, and ends with them on no team"
   expect state.investigations.size() == joined
   expect state.investigations.all().values().all(it => it.lead == "cy" and it.teammates == ["bo"])
 }
+
+test "the cleanup ends, and spares the teams of a lead whom an earlier release let go" {
+  var state = State {}, tx = saved_state.fake_tx("ann", Moment.epoch())
+  bo = add_member(edit tx, "bo")
+  for i in 0..101 {
+    for (id, lead) in [("a team {i}", "ann"), ("led alone {i}", "ann"), ("joined {i}", bo)] {
+      add_investigation(edit state, id, lead)
+    }
+
+    state.add_teammate("a team {i}", bo)
+    state.add_teammate("joined {i}", "ann")
+  }
+
+  while state.clean_up_member(tx) {}
+  left = state.investigations.all().values()
+  expect left.size == 202
+  expect left.count(it => it.lead == "ann" and it.teammates == [bo]) == 101
+  expect left.count(it => it.lead == bo and it.teammates.is_empty()) == 101
+}
