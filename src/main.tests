@@ -840,6 +840,70 @@ test "teammates who ask for different windows at once each get their own" with s
   })
 }
 
+fn put_if(client: TestClient, condition: (Str, Str), trace: Str, file: Str) -> Reply {
+  client.with_header(condition.0, condition.1).put(trace, file, :text)
+}
+
+test "an upload obeys If-Match and If-None-Match" with scenarios {
+  with_server(() => {
+    (ann, bo, path) = team_with_trace(incident)
+    (trace, unused) = ("{path}/traces/t", "{path}/traces/unused")
+    (first, second) = (trace_of(stall), trace_of(">1@799 >2@800 >2@900 >3@1200 <3@1210"))
+    created = put_if(ann, ("if-none-match", "*"), trace, first)
+    expect created.status() == 201
+
+    for condition in [("if-none-match", "*"), ("if-match", `"nope"`)] {
+      for file in [second, trace_of("")] {
+        expect put_if(bo, condition, trace, file).status() == 412
+      }
+    }
+
+    expect bo.get(trace).body == first
+    expect outline(bo.get("{trace}/report")) == ["pair 3-4 10000", "pair 2-5 1200000"]
+    expect count_files_containing("00.799Z,request") == 0
+
+    tag = created.header("etag")
+    expect bo.get(trace).header("etag") == tag
+    replaced = put_if(bo, ("if-match", tag), trace, second)
+    expect replaced.status() == 200 and replaced.header("etag") != tag
+    expect put_if(ann, ("if-match", tag), trace, first).status() == 412
+    expect ann.get(trace).body == second
+
+    expect put_if(bo, ("if-match", "*"), trace, first).status() == 200
+    expect put_if(bo, ("if-match", "*"), unused, first).status() == 412
+    expect bo.get(unused).status() == 404
+
+    cy = sign_up("cy")
+    for header in ["if-match", "if-none-match"] {
+      for value in ["*", `"nope"`, tag, ann.get(trace).header("etag")] {
+        expect [trace, unused].all(url => put_if(cy, (header, value), url, first).status() == 404)
+      }
+    }
+  })
+}
+
+test "of two uploads at once with the same condition, just one is stored" with scenarios {
+  is_new = each(false, true)
+  with_server(() => {
+    (ann, bo, path) = team_with_trace(incident)
+    trace = "{path}/traces/{if is_new { "new" } else { "a" }}"
+    (header, value): (Text, Text) = if is_new {
+      ("if-none-match", "*")
+    } else {
+      ("if-match", ann.get(trace).header("etag"))
+    }
+
+    statuses = simulate(only: [], () => tasks.map_index(2, i => {
+      put_if(if i == 0 { ann } else { bo }, (header, value), trace, one_pair("7", i)).status()
+    }))
+
+    winner = if statuses[0] == 412 { 1 } else { 0 }
+    expect statuses[winner] == (if is_new { 201 } else { 200 }) and statuses[1 - winner] == 412
+    expect ann.get(trace).body == one_pair("7", winner)
+    expect ann.get("{trace}/latency").int_at("all.max_us") == winner * 1_000_000
+  })
+}
+
 type Member = ann | bo
 type Name = first | second
 
