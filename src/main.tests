@@ -882,6 +882,79 @@ test "an upload obeys If-Match and If-None-Match" with scenarios {
   })
 }
 
+// `current` is the latest upload's tag, even if that was deleted, and `stale` is the one before it.
+type SampleTag = current | weak_current | stale | another_traces | made_up
+type SampleTags = List<SampleTag> where 1 <= it.size <= 3
+type Condition = absent | star | listed(SampleTags)
+
+type Edit = upload(if_match: Condition, if_none_match: Condition) | delete | crash
+type Edits = List<Edit> where it.size <= 8
+
+// Whether the header names the stored trace, as RFC 9110 has it. Only If-None-Match compares
+// weakly.
+fn Condition.matches(self, exists: Bool, is_weak: Bool) -> Bool {
+  exists and match self {
+    :absent => false
+    :star => true
+    :listed(tags) => tags.has(:current) or (is_weak and tags.has(:weak_current))
+  }
+}
+
+// Each file is sent twice in a row, so a tag has to tell uploads apart, and not just their bytes.
+test "an upload is stored exactly when its conditions are true" (edits: Edits) with scenarios {
+  set_time_limit(2m)
+  with_server(() => {
+    (ann, _, path) = team_with_trace(incident)
+    (trace, another) = ("{path}/traces/t", ann.get("{path}/traces/a").header("etag"))
+    var stored: Text? = none, current = `"none yet"`, stale = `"none before"`
+    for i, step in edits {
+      match step {
+        :upload(if_match, if_none_match) => {
+          var client = copy ann
+          for (header, condition) in [("if-match", if_match), ("if-none-match", if_none_match)] {
+            client = client.with_header(header, match condition {
+              :absent => continue
+              :star => "*"
+              :listed(tags) => tags.map<Text>(tag => match tag {
+                :current => current
+                :weak_current => "W/{current}"
+                :stale => stale
+                :another_traces => another
+                :made_up => `"a,*,b"`
+              }).join(", ")
+            })
+          }
+
+          (file, exists) = (one_pair("7", i / 2), stored is not none)
+          reply = client.put(trace, file, :text)
+          if (if_match is :absent or if_match.matches(exists, is_weak: false))
+              and not if_none_match.matches(exists, is_weak: true) {
+            expect reply.status() == if exists { 200 } else { 201 }
+            stored = file
+            stale = replace(edit current, reply.header("etag"))
+          } else {
+            expect reply.status() == 412
+          }
+        }
+        :delete => {
+          expect ann.delete(trace).status() == if stored.take() is none { 404 } else { 204 }
+        }
+        :crash => {
+          power_loss()
+          start([])
+        }
+      }
+
+      download = ann.get(trace)
+      if stored is some(file) {
+        expect download.body == file and download.header("etag") == current
+      } else {
+        expect download.status() == 404
+      }
+    }
+  })
+}
+
 test "of two uploads at once with the same condition, just one is stored" with scenarios {
   is_new = each(false, true)
   with_server(() => {
