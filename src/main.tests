@@ -142,6 +142,28 @@ test "a team's trace is kept as it was sent, until it's replaced or deleted" wit
   })
 }
 
+test "a download has its upload's ETag, and can be resumed until it's replaced" with scenarios {
+  with_server(() => {
+    ann = sign_up("ann")
+    trace = "{investigate(ann)}/traces/t.csv"
+    tag = ann.put(trace, capture, :text).header("etag")
+    whole = ann.get(trace)
+    expect whole.header("etag") == tag and whole.header("content-type") == "text/csv; charset=utf-8"
+    expect whole.header("content-disposition").starts_with(`attachment; filename="t.csv"`)
+    expect ann.with_header("if-none-match", tag).get(trace).status() == 304
+    expect ann.with_header("range", "bytes=10-").get(trace).body == capture
+
+    resuming = ann.with_header("if-range", tag)
+    rest = resuming.with_header("range", "bytes=10-").get(trace)
+    expect rest.status() == 206 and rest.body == capture[10..]
+    expect resuming.with_header("range", "bytes={capture.size}-").get(trace).status() == 416
+
+    expect ann.put(trace, one_pair("7", 1), :text).status() == 200
+    expect resuming.with_header("range", "bytes=10-").get(trace).body == one_pair("7", 1)
+    expect ann.with_header("if-match", tag).get(trace).status() == 412
+  })
+}
+
 test "an upload ignores an idempotency key, so the last one wins" with scenarios {
   with_server(() => {
     ann = sign_up("ann")

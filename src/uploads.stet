@@ -1,6 +1,8 @@
 // The routes that store, list, send back and delete an investigation's traces.
+import error
 import json { Json }
 import server/attachments
+import server/blobs
 import server/http { Request, Response, SignedIn }
 import server/rules
 import server/verbs { Verbs }
@@ -33,6 +35,13 @@ fn entry_for(name: Str, trace: Trace) -> Entry {
   }
 }
 
+// Each upload has an ETag of its own, even if it has the same bytes as the one before.
+fn version_of(trace: Trace) -> http.Version { http.Version { tag: trace.version } }
+
+fn condition_failed() -> error.Error {
+  error.new(412, "the version doesn't match", code: "bad_condition")
+}
+
 // The file is parsed before it's stored, so every stored trace has a report.
 fn upload(
   caller: SignedIn<Text>,
@@ -55,7 +64,8 @@ fn upload(
       viewer = access.writer_for(state, tx, id)
       status: u16 = if state.traces.has((id, name)) { 200 } else { 201 }
       state.put_trace(edit tx, id, name, files[0], messages)
-      http.json_of(status, entry_for(name, viewer.trace(state, name)))
+      trace = viewer.trace(state, name)
+      http.json_of(status, entry_for(name, trace)).header("etag", version_of(trace).etag())
     },
   )
 }
@@ -74,6 +84,7 @@ fn list(caller: SignedIn<Text>, request: Request, id: Str, wanted: Wanted) -> Li
   })
 }
 
+// `attachments.send` would make up an ETag of its own, which an upload has no way to read.
 fn download(
   caller: SignedIn<Text>,
   edit out: http.Stream,
@@ -81,16 +92,33 @@ fn download(
   id: Str,
   name: TraceName,
 ) {
-  file =
-    database.read(request, state => access.viewer_for(state, caller, id).trace(state, name).file)
-  attachments.send(
-    request,
-    database.upload_folder(),
-    file,
-    "text/csv; charset=utf-8",
-    name,
-    edit out,
-  )
+  trace = database.read(request, state => access.viewer_for(state, caller, id).trace(state, name))
+  (version, size) = (version_of(trace), trace.file.blob.size)
+
+  // Only a request with If-Range gets a range, so that nobody joins parts of two uploads.
+  has_if_range = request.header("if-range") is not none
+  wanted = request.check_preconditions(http.Version {
+    ..version,
+    size: if has_if_range { size } else { none },
+  })
+
+  (first, upto) = match wanted {
+    :full => (0, size)
+    :partial(first, upto) => (first, upto)
+    :not_modified =>
+      return out.send(wanted.empty_response(version).header("cache-control", "private, no-store"))
+    :precondition_failed => fail condition_failed()
+    :unsatisfiable => fail http.range_error(size)
+  }
+
+  head = http.user_file_download("text/csv; charset=utf-8", name, [])
+    .header("etag", version.etag())
+    .header("accept-ranges", "bytes")
+
+  out.send_with(head, to => {
+    if wanted is :full { to.set_length(size) } else { to.set_range(first, upto, size) }
+    blobs.read(database.upload_folder(), trace.file.blob, first, upto, chunk => to.add(chunk))
+  })
 }
 
 fn delete(caller: SignedIn<Text>, request: Request, id: Str, name: TraceName) -> Response {
