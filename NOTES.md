@@ -32,6 +32,8 @@ None.
 16. Closing an account always needs its password, which is checked before anything else.
 17. Closing an account never deletes an investigation that has a teammate, even one added at the
     same moment.
+18. An upload with a condition is stored only if that condition is true at the moment when it's
+    stored. A 412 changes nothing, and uses none of the lead's allowance.
 
 ## Other rules
 - "Before" and "later" go by line. If a response has an earlier timestamp than its request, they
@@ -58,8 +60,12 @@ None.
 - A pair with no latency is left out of the figures, and counted as `pairs_without_latency`.
 - The mean is rounded down, and percentiles are by nearest rank.
 - The sheet puts a `'` before an ID that a spreadsheet might run or convert, such as `=A1` or `007`.
-- Uploading to a name that's in use replaces that trace, and the last upload wins. An upload
-  ignores an `idempotency-key`.
+- An upload ignores an `idempotency-key`. Each has a new `ETag`, even if its bytes are the same.
+- A false condition gets 412, even if the file is bad or the lead's allowance is used up. So does an
+  `If-Match` or `If-None-Match` that's empty, can't be read or is over 2 KB.
+- An upload ignores `If-Unmodified-Since`, except that with `If-None-Match` it gets 412 if the name
+  is unused or the date can't be read.
+- A download sends a range only if its `If-Range` has the trace's `ETag`.
 - Anyone may sign up, but not with an `@` after a name's first character, since nothing here
   confirms an email address. An older account with such a name works, but can't be added to a team.
 - A lead adds teammates by name, without their consent. A lead can't leave or hand over.

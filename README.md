@@ -80,6 +80,20 @@ A report has `totals`, and three lists: `pairs`, `problems`, and the requests th
 If several requests with one ID are open, a response goes to the oldest, and their pairs are marked
 `ambiguous`. The latency figures are given for `all` pairs, and for the `unambiguous` ones alone.
 
+## Replacing a trace
+An upload to a name that's in use replaces that trace for good, and the last upload wins. To prevent
+that, send a condition, as HTTP defines them:
+
+| Header | The upload is stored only if |
+|-|-|
+| `If-None-Match: *` | The name is unused |
+| `If-Match: "…"` | The trace still has that `ETag` |
+| `If-Match: *` | The name is in use |
+
+Either header may list several tags. A trace's download has its `ETag`, and so does the answer to a
+successful upload. If a condition is false, the upload gets 412, changes nothing, and uses none of
+the lead's allowance. So of two uploads that are sent at once with the same tag, just one is stored.
+
 ## Closing an account
 `DELETE /me` always needs the right password, as in `{"password": "a long password"}`. A wrong or
 missing one gets 403, and guesses are limited.
@@ -194,6 +208,9 @@ data that an earlier release saved.
 It's also proved that the code that stores a trace's messages stores them all, and that the code
 that reads them returns the same ones in the same order.
 
+It's proved that an upload is stored only if its conditions passed their check against the data as
+it is at that moment. That the check reads the two headers rightly is only tested.
+
 It's proved that the cleanup after a closed account deletes no investigation that has a teammate.
 
 **Checked as the server runs,** and not proved:
@@ -217,6 +234,7 @@ It's proved that the cleanup after a closed account deletes no investigation tha
 - That closing an account needs its password, and that guesses at that are limited.
 - That a lead who has a teammate can't close their account, even if that one is added just then.
 - That what a closed account led alone is deleted, and that it's taken off every team.
+- That a download has the uploaded bytes and its upload's `ETag`, and can be resumed.
 - That an acknowledged upload survives crashes, power losses and a full disk.
 - The largest trace, through the built server.
 

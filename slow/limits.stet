@@ -16,6 +16,8 @@ fn check_limit(name: Str, file: Str, count: Int, refusal: Int) {
 
   one_more: Url = "/investigations/{shared}/traces/t"
   ensure(teammate.send(one_more, put(file)).status() == refusal, "one more trace is refused")
+  careful = web.Request { ..put(file), headers: [("if-match", "*")] }
+  ensure(teammate.send(one_more, careful).status() == 412, "a false condition needs no room")
   replaced = lead.send("/investigations/{full}/traces/0", put(file))
   ensure(replaced.status() == 200, "a trace can be replaced at the limit")
 

@@ -39,6 +39,10 @@ claim never uses cached.any_answer except [findings.cached_view]
 // Every report is narrowed to a window, and findings.stet claims that it's the one asked for.
 claim never uses reports.report_on except [reports.report_within]
 
+// `upload` claims that it tests a request's conditions as it stores a trace. No other code stores
+// one.
+claim never uses State.put_trace except [uploads.upload]
+
 // Traces count against their investigation's lead. All of a lead's may be in one investigation,
 // which is deleted in one change, so their number is kept to what a change handles well.
 const store_options = saved_state.Options {

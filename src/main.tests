@@ -904,13 +904,47 @@ test "an upload obeys If-Match and If-None-Match" with scenarios {
   })
 }
 
+test "a condition that can't be read gets 412, as does a false one with a bad file" with scenarios {
+  with_server(() => {
+    (ann, _, path) = team_with_trace(incident)
+    trace = "{path}/traces/a"
+    unquoted = ann.get(trace).header("etag").trim_chars(`"`)
+    for header in ["if-match", "if-none-match"] {
+      // A test client leaves out an empty header, so test/run.stet sends that.
+      expect put_if(ann, (header, unquoted), trace, capture).status() == 412
+    }
+
+    expect put_if(ann, ("if-none-match", "*"), trace, "not a trace").status() == 412
+    expect put_if(ann, ("if-match", "*"), trace, "not a trace").status() == 400
+    expect ann.get(trace).body == trace_of(incident)
+  })
+}
+
+test "an upload with just a date for a condition is stored" with scenarios {
+  with_server(() => {
+    ann = sign_up("ann")
+    trace = "{investigate(ann)}/traces/t"
+    for status in [201, 200] {
+      dated = put_if(ann, ("if-unmodified-since", "Mon, 01 Jan 2001 00:00:00 GMT"), trace, capture)
+      expect dated.status() == status
+    }
+  })
+}
+
 // `current` is the latest upload's tag, even if that was deleted, and `stale` is the one before it.
 type SampleTag = current | weak_current | stale | another_traces | made_up
-type SampleTags = List<SampleTag> where 1 <= it.size <= 3
-type Condition = absent | star | listed(SampleTags)
+type Condition = absent | star | one(SampleTag) | two(SampleTag, SampleTag)
 
 type Edit = upload(if_match: Condition, if_none_match: Condition) | delete | crash
 type Edits = List<Edit> where it.size <= 8
+
+fn Condition.tags(self) -> List<SampleTag> {
+  match self {
+    :absent | :star => []
+    :one(tag) => [tag]
+    :two(first, second) => [first, second]
+  }
+}
 
 // Whether the header names the stored trace, as RFC 9110 has it. Only If-None-Match compares
 // weakly.
@@ -918,7 +952,7 @@ fn Condition.matches(self, exists: Bool, is_weak: Bool) -> Bool {
   exists and match self {
     :absent => false
     :star => true
-    :listed(tags) => tags.has(:current) or (is_weak and tags.has(:weak_current))
+    else => @tags().has(:current) or (is_weak and @tags().has(:weak_current))
   }
 }
 
@@ -937,7 +971,7 @@ test "an upload is stored exactly when its conditions are true" (edits: Edits) w
             client = client.with_header(header, match condition {
               :absent => continue
               :star => "*"
-              :listed(tags) => tags.map<Text>(tag => match tag {
+              else => condition.tags().map<Text>(tag => match tag {
                 :current => current
                 :weak_current => "W/{current}"
                 :stale => stale

@@ -8,7 +8,7 @@ import server/rules
 import server/verbs { Verbs }
 import ./access
 import ./investigations { Wanted }
-import ./state { database, sweep_discarded, Trace, TraceName }
+import ./state { database, State, sweep_discarded, Trace, TraceName }
 import ./traces
 
 const max_trace_bytes = 10 << 20
@@ -42,6 +42,15 @@ fn condition_failed() -> error.Error {
   error.new(412, "the version doesn't match", code: "bad_condition")
 }
 
+// Fails with 412 unless the upload's If-Match and If-None-Match are true of the trace in `state`.
+fn check_conditions(request: Request, viewer: access.Viewer, state: State, id: Str, name: Str) {
+  // With neither, the last upload wins. The library would still act on an If-Unmodified-Since.
+  if request.header("if-match") is none and request.header("if-none-match") is none { return }
+
+  current = if state.traces.has((id, name)) { version_of(viewer.trace(state, name)) } else { none }
+  if request.check_preconditions(current) is not :full { fail condition_failed() }
+}
+
 // The file is parsed before it's stored, so every stored trace has a report.
 fn upload(
   caller: SignedIn<Text>,
@@ -50,7 +59,13 @@ fn upload(
   name: TraceName,
   body: http.Body,
 ) -> Response {
-  lead = database.read(request, state => access.viewer_for(state, caller, id).investigation.lead)
+  // Refuse early, so that a 412 stores no file and needs no room in the lead's allowance.
+  lead = database.read(request, state => {
+    viewer = access.viewer_for(state, caller, id)
+    check_conditions(request, viewer, state, id, name)
+    viewer.investigation.lead
+  })
+
   messages = request.compute(() => traces.parse(body.bytes))
   folder = database.upload_folder()
   attachments.create_many(
@@ -60,8 +75,16 @@ fn upload(
     [body.bytes],
     database,
     (state, tx, files) => {
-      // The caller may have been taken off the team since the check above.
+      // The conditions are tested on the very state that the trace is stored in.
+      claim before State.put_trace(stored_in, _, stored_id, stored_name, _, _) {
+        any check_conditions(_, _, checked, checked_id, checked_name) returned _ {
+          identical(checked, stored_in) and checked_id == stored_id and checked_name == stored_name
+        }
+      }
+
+      // The team or the trace may have changed since the checks above.
       viewer = access.writer_for(state, tx, id)
+      check_conditions(request, viewer, state, id, name)
       status: u16 = if state.traces.has((id, name)) { 200 } else { 201 }
       state.put_trace(edit tx, id, name, files[0], messages)
       trace = viewer.trace(state, name)
