@@ -307,8 +307,12 @@ pub fn State.clean_up_member(edit self, tx: Tx) -> Bool {
 
   // A new table won't compile until it's listed here.
   State { investigations: _, traces: _, batches: _, discarded: _ } = self
-  var deleted = 0
-  for id in @investigations.all_with_key(it => it.lead, tx.user_id).keys() {
+
+  // An earlier release let a lead close their account while they had teammates.
+  var led = @investigations.all_with_key(it => it.lead, tx.user_id).keys()
+  led.retain(id => @investigations.get(id)?.has_teammate(tx) == false)
+  led.truncate(max_edits_per_change)
+  for id in led {
     invariant if (old self).is_valid() { @is_valid() }
     invariant @only_removes_traces(old self)
     invariant @keeps_teams_of(old self, tx)
@@ -323,15 +327,10 @@ pub fn State.clean_up_member(edit self, tx: Tx) -> Bool {
       }
     }
 
-    // An earlier release let a lead close their account while they had teammates.
-    if @investigations.get(id)?.has_teammate(tx) == true { continue }
-
     @remove_investigation(tx, id)
-    deleted += 1
-    if deleted == max_edits_per_change { break }
   }
 
-  if deleted > 0 { return true }
+  if not led.is_empty() { return true }
 
   on_team = @investigations.all_with_key(it => it.team, tx.user_id)
   joined = on_team.page<Text>("", max_edits_per_change, (id, investigation) => {
