@@ -1,7 +1,10 @@
 # Notes
 
 ## Open questions about the spec
-None.
+- May the service use server/blobs, which this kit leaves out? An upload has to know its download's
+  `ETag`, and server/attachments gives neither that nor the file's bytes. So src/stored_files.stet
+  searches the uploads' folder for the file, which relies on its layout, and costs each download
+  about 3 ms for every 1,000 files on the server. One call of `blobs.read` would replace it.
 
 ## Rules that must always hold
 1. A response answers at most one request, and a request is answered at most once.

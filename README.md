@@ -187,7 +187,8 @@ These proofs start after the CSV is read, and stop before the JSON or the sheet 
   That those two routes pass it on unchanged is only tested.
 
 **Proved of who can read a trace:**
-- Its file and messages can be read from the store only for someone on its investigation's team.
+- Its record and messages can be read from the store only for someone on its investigation's team.
+  That a download finds just that record's file is only tested.
 - The cache of reports is asked only after the caller has passed the team check.
 - That check refuses an outsider in the same way whatever is stored, even if there's no such
   investigation.

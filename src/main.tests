@@ -164,6 +164,26 @@ test "a download has its upload's ETag, and can be resumed until it's replaced" 
   })
 }
 
+test "a download has its own bytes, among files that are the same or nearly so" with scenarios {
+  with_server(() => {
+    clients = [sign_up("ann"), sign_up("bo")]
+    paths = clients.map(client => investigate(client))
+    files = [one_pair("7", 1), one_pair("7", 2), one_pair("7", 1) + "\n"]
+    _ = tasks.map_index(6, i => {
+      expect clients[i % 2].put("{paths[i % 2]}/traces/{i / 2}", files[i / 2], :text).status()
+        == 201
+    })
+
+    for i in 0..6 {
+      expect clients[i % 2].get("{paths[i % 2]}/traces/{i / 2}").body == files[i / 2]
+    }
+
+    expect clients[0].delete(paths[0]).status() == 204
+    wait(1m)
+    for i, file in files { expect clients[1].get("{paths[1]}/traces/{i}").body == file }
+  })
+}
+
 test "an upload ignores an idempotency key, so the last one wins" with scenarios {
   with_server(() => {
     ann = sign_up("ann")

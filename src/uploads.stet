@@ -2,13 +2,13 @@
 import error
 import json { Json }
 import server/attachments
-import server/blobs
 import server/http { Request, Response, SignedIn }
 import server/rules
 import server/verbs { Verbs }
 import ./access
 import ./investigations { Wanted }
 import ./state { database, State, sweep_discarded, Trace, TraceName }
+import ./stored_files
 import ./traces
 
 const max_trace_bytes = 10 << 20
@@ -18,8 +18,12 @@ pub fn add_routes(edit router: http.Router<Text>) {
     group.write("PUT /investigations/:id/traces/:name", upload)
   })
 
+  // Finding a trace's file takes longer the more files the server has.
+  router.with(http.Options { cpu: 5s }, group => {
+    group.stream("GET /investigations/:id/traces/:name", download)
+  })
+
   router.read("GET /investigations/:id/traces", list)
-  router.stream("GET /investigations/:id/traces/:name", download)
   router.write("DELETE /investigations/:id/traces/:name", delete)
   router.background(() => sweep_discarded())
 }
@@ -138,9 +142,10 @@ fn download(
     .header("etag", version.etag())
     .header("accept-ranges", "bytes")
 
+  file = stored_files.open(trace)
   out.send_with(head, to => {
     if wanted is :full { to.set_length(size) } else { to.set_range(first, upto, size) }
-    blobs.read(database.upload_folder(), trace.file.blob, first, upto, chunk => to.add(chunk))
+    file.read_with(first, upto - first, chunk => to.add(chunk))
   })
 }
 
