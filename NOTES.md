@@ -63,7 +63,7 @@
 - A pair with no latency is left out of the figures, and counted as `pairs_without_latency`.
 - The mean is rounded down, and percentiles are by nearest rank.
 - The sheet puts a `'` before an ID that a spreadsheet might run or convert, such as `=A1` or `007`.
-- An upload ignores an `idempotency-key`. Each has a new `ETag`, even if its bytes are the same.
+- An upload ignores an `idempotency-key`. Each has a new tag, even if its bytes are the same.
 - A false condition gets 412, even if the file is bad or the lead's allowance is used up. So does an
   `If-Match` or `If-None-Match` that's empty, can't be read or is over 2 KB.
 - An upload ignores `If-Unmodified-Since`, except that with `If-None-Match` it gets 412 if the name

@@ -67,7 +67,7 @@ investigation's team, and anyone else gets 404.
 | `GET`, `DELETE /investigations/:id` | Shows its title, team and `timeout_ms`, or deletes it (lead only) |
 | `PUT`, `DELETE …/:id/team/:name` | Adds or removes a teammate (lead only, but a teammate may leave) |
 | `PUT`, `DELETE …/:id/timeout` | Sets its `timeout_ms`, from 1 to 86,400,000, or removes it (lead only) |
-| `GET …/:id/traces` | Lists its traces, in pages as above |
+| `GET …/:id/traces` | Lists its traces, each with its `etag`, in pages as above |
 | `PUT`, `GET`, `DELETE …/:id/traces/:name` | Uploads or replaces a trace, sends it back, or deletes it |
 | `GET …/traces/:name/report` | The match report |
 | `GET …/traces/:name/latency` | The least, mean, 50th, 95th, 99th percentile and greatest latency |
@@ -87,12 +87,17 @@ that, send a condition, as HTTP defines them:
 | Header | The upload is stored only if |
 |-|-|
 | `If-None-Match: *` | The name is unused |
-| `If-Match: "…"` | The trace still has that `ETag` |
+| `If-Match: "…"` | The trace still has that tag |
 | `If-Match: *` | The name is in use |
 
-Either header may list several tags. A trace's download has its `ETag`, and so does the answer to a
-successful upload. If a condition is false, the upload gets 412, changes nothing, and uses none of
-the lead's allowance. So of two uploads that are sent at once with the same tag, just one is stored.
+Either header may list several tags. If a condition is false, the upload gets 412, changes nothing,
+and uses none of the lead's allowance. So of two uploads that are sent at once with the same tag,
+just one is stored.
+
+A trace's tag is its `etag` in the list of traces. The answer to a successful upload has it too, as
+`etag` and in its `ETag` header. It includes its quotes, so send it as it is. **Get the tag before
+you download the file that you mean to replace.** If you get it afterwards, it may be that of a newer
+upload, which you'd then replace without having seen it.
 
 ## Closing an account
 `DELETE /me` always needs the right password, as in `{"password": "a long password"}`. A wrong or

@@ -886,6 +886,44 @@ fn put_if(client: TestClient, condition: (Str, Str), trace: Str, file: Str) -> R
   client.with_header(condition.0, condition.1).put(trace, file, :text)
 }
 
+// Returns the tag that the investigation's list shows for its trace `name`.
+fn listed_tag(client: TestClient, path: Str, name: Str) -> Text {
+  listing = client.get("{path}/traces")
+  for i in 0..listing.int_at("traces.size") {
+    if listing.text_at("traces.{i}.name") == name { return listing.text_at("traces.{i}.etag") }
+  }
+
+  panic("the trace is listed")
+}
+
+test "an upload's answer and the list show a trace's tag, which is ready for If-Match"
+    with scenarios {
+  with_server(() => {
+    (ann, bo, path) = team_with_trace(incident)
+    trace = "{path}/traces/t"
+    created = ann.put(trace, capture, :text)
+    first = created.header("etag")
+    expect created.status() == 201 and first.starts_with(`"`) and first.ends_with(`"`)
+    expect created.text_at("etag") == first and listed_tag(bo, path, "t") == first
+    kill()
+    start([])
+    expect listed_tag(bo, path, "t") == first
+
+    // Bo sends the same bytes both times.
+    var tags = [first, listed_tag(bo, path, "a")].map(tag => "{tag}")
+    for _ in 0..2 {
+      replaced = put_if(bo, ("if-match", listed_tag(bo, path, "t")), trace, one_pair("7", 1))
+      tag = replaced.header("etag")
+      expect replaced.status() == 200 and not tags.has(tag)
+      expect replaced.text_at("etag") == tag and listed_tag(ann, path, "t") == tag
+      tags.push(tag)
+
+      expect put_if(ann, ("if-match", first), trace, capture).status() == 412
+      expect ann.get(trace).body == one_pair("7", 1)
+    }
+  })
+}
+
 test "an upload obeys If-Match and If-None-Match" with scenarios {
   with_server(() => {
     (ann, bo, path) = team_with_trace(incident)
@@ -1024,6 +1062,7 @@ test "an upload is stored exactly when its conditions are true" (edits: Edits) w
       download = ann.get(trace)
       if stored is some(file) {
         expect download.body == file and download.header("etag") == current
+        expect listed_tag(ann, path, "t") == current
       } else {
         expect download.status() == 404
       }

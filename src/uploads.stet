@@ -28,7 +28,8 @@ pub fn add_routes(edit router: http.Router<Text>) {
   router.background(() => sweep_discarded())
 }
 
-data Entry is Json { name: Text, bytes: Int, messages: Size, uploaded_at: Moment }
+// `etag` has its quotes, so a client can send it in a condition as it is.
+data Entry is Json { name: Text, bytes: Int, messages: Size, uploaded_at: Moment, etag: Text }
 
 fn entry_for(name: Str, trace: Trace) -> Entry {
   Entry {
@@ -36,6 +37,7 @@ fn entry_for(name: Str, trace: Trace) -> Entry {
     bytes: trace.file.blob.size,
     messages: trace.message_count,
     uploaded_at: trace.uploaded_at,
+    etag: version_of(trace).etag(),
   }
 }
 
@@ -91,8 +93,8 @@ fn upload(
       check_conditions(request, viewer, state, id, name)
       status: u16 = if state.traces.has((id, name)) { 200 } else { 201 }
       state.put_trace(edit tx, id, name, files[0], messages)
-      trace = viewer.trace(state, name)
-      http.json_of(status, entry_for(name, trace)).header("etag", version_of(trace).etag())
+      entry = entry_for(name, viewer.trace(state, name))
+      http.json_of(status, entry).header("etag", entry.etag)
     },
   )
 }
