@@ -244,7 +244,9 @@ It's proved that the cleanup after a closed account deletes no investigation tha
 - That an acknowledged upload survives crashes, power losses and a full disk.
 - The largest trace, through the built server.
 
-The gate leaves out the test of the limits on stored files, since it writes 1 GiB. To run it, build
-the server, and then:
+The gate leaves out the test of the limits on stored files, and the one that times downloads on a
+full server, since each writes over 1 GiB. To run them, build the server, and then:
 
-    DATA=$(mktemp -d) PROGRAM=tmp/main PORT=8090 URL=http://127.0.0.1:8090 stet run slow/limits.stet
+    for script in slow/*.stet; do
+      DATA=$(mktemp -d) PROGRAM=tmp/main PORT=8090 URL=http://127.0.0.1:8090 stet run $script
+    done

@@ -184,6 +184,44 @@ test "a download has its own bytes, among files that are the same or nearly so" 
   })
 }
 
+data DiskWork { names_listed: Int, files_opened: Int, reads: Int }
+
+fn disk_work_so_far() -> DiskWork {
+  names = Fs.list.calls.sum(call => if call.result is some(:ok(found)) { found.size } else { 0 })
+  entries = Fs.list_with_stat.calls.sum(call => if call.result is some(:ok(found)) { found.size } else { 0 })
+  DiskWork {
+    names_listed: names + entries,
+    files_opened: Disk.open.calls.size,
+    reads: Disk.read_at.calls.size + Disk.read_at_yielding.calls.size,
+  }
+}
+
+// Checks that `trace` downloads as `file`, and returns what that asked of the disk.
+fn work_of_download(client: TestClient, trace: Str, file: Str) -> DiskWork {
+  before = disk_work_so_far()
+  expect client.get(trace).body == file
+  after = disk_work_so_far()
+  DiskWork {
+    names_listed: after.names_listed - before.names_listed,
+    files_opened: after.files_opened - before.files_opened,
+    reads: after.reads - before.reads,
+  }
+}
+
+// A scene has no real time, so slow/downloads.stet measures that.
+test "a download asks no more of the disk once other teams have stored traces" with scenarios {
+  with_server(() => {
+    (ann, cy) = (sign_up("ann"), sign_up("cy"))
+    (trace, others) = ("{investigate(ann)}/traces/t", investigate(cy))
+    expect ann.put(trace, one_pair("7", 0), :text).status() == 201
+    alone = work_of_download(ann, trace, one_pair("7", 0))
+    expect alone.files_opened == 1
+
+    for i in 1..=5 { expect upload_pair(cy, others, i).status() == 201 }
+    expect work_of_download(ann, trace, one_pair("7", 0)) == alone
+  })
+}
+
 test "an upload ignores an idempotency key, so the last one wins" with scenarios {
   with_server(() => {
     ann = sign_up("ann")
