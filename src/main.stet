@@ -13,6 +13,7 @@ import server/members
 import server/private_rows
 import server/saved_state
 import server/saved_state_disk
+import server/store
 import ./access
 import ./accounts
 import ./findings
@@ -32,6 +33,19 @@ claim never uses private_rows.read_as except [
   State.remove_trace,
   State.rules,
 ]
+
+// Only the library touches the disk, so nothing here can search the stored files, or rely on how
+// they're laid out. It sends a file only for `download`, which claims whose file that is.
+claim never uses files except [
+  saved_state_disk.open,
+  saved_state.Store,
+  saved_state.Database.attend,
+  store.DiskReads,
+  attachments.create_many,
+  attachments.send,
+]
+
+claim never uses attachments.send except [uploads.download]
 
 // `cached_view` claims that it checks the caller before it asks the cache. No other code asks it.
 claim never uses cached.any_answer except [findings.cached_view]

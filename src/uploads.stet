@@ -121,6 +121,14 @@ fn download(
   id: Str,
   name: TraceName,
 ) {
+  // What's sent is the file of the trace that was named, and the caller is on its team.
+  claim before attachments.send(_, _, sent, _, _, _) {
+    any access.viewer_for(checked, viewer, checked_id) returned _ {
+      viewer.id == caller.id and checked_id == id and checked.is_on_team(caller.id, id)
+        and checked.trace_at((id, name)) is some(stored) and identical(sent, stored.file)
+    }
+  }
+
   trace = database.read(request, state => access.viewer_for(state, caller, id).trace(state, name))
   (version, size) = (version_of(trace), trace.file.blob.size)
 
