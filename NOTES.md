@@ -1,10 +1,7 @@
 # Notes
 
 ## Open questions about the spec
-- May the service use server/blobs, which this kit leaves out? An upload has to know its download's
-  `ETag`, and server/attachments gives neither that nor the file's bytes. So src/stored_files.stet
-  searches the uploads' folder for the file, which relies on its layout, and costs each download
-  about 3 ms for every 1,000 files on the server. One call of `blobs.read` would replace it.
+None.
 
 ## Rules that must always hold
 1. A response answers at most one request, and a request is answered at most once.
@@ -37,6 +34,10 @@
     same moment.
 18. An upload with a condition is stored only if that condition is true at the moment when it's
     stored. A 412 changes nothing, and uses none of the lead's allowance.
+19. A download sends that trace's own upload, only to its team, and reads no other trace's file. It
+    takes the same time whatever else is stored, and whatever dates the stored files have.
+20. The service uses only the library parts that it's given, and only as they're documented. It
+    doesn't rely on how they lay out their files on disk.
 
 ## Other rules
 - "Before" and "later" go by line. If a response has an earlier timestamp than its request, they
@@ -68,7 +69,7 @@
   `If-Match` or `If-None-Match` that's empty, can't be read or is over 2 KB.
 - An upload ignores `If-Unmodified-Since`, except that with `If-None-Match` it gets 412 if the name
   is unused or the date can't be read.
-- A download sends a range only if its `If-Range` has the trace's `ETag`.
+- A download sends a range only if its `If-Range` has the download's own `ETag`.
 - Anyone may sign up, but not with an `@` after a name's first character, since nothing here
   confirms an email address. An older account with such a name works, but can't be added to a team.
 - A lead adds teammates by name, without their consent. A lead can't leave or hand over.

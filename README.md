@@ -99,6 +99,10 @@ A trace's tag is its `etag` in the list of traces. The answer to a successful up
 you download the file that you mean to replace.** If you get it afterwards, it may be that of a newer
 upload, which you'd then replace without having seen it.
 
+**A download's `ETag` is another one, so don't use it in an upload's condition.** It's for the
+download's own conditions: `If-None-Match` to get 304, and `If-Range` to resume. It too changes when
+the trace is replaced.
+
 ## Closing an account
 `DELETE /me` always needs the right password, as in `{"password": "a long password"}`. A wrong or
 missing one gets 403, and guesses are limited.
@@ -192,8 +196,9 @@ These proofs start after the CSV is read, and stop before the JSON or the sheet 
   That those two routes pass it on unchanged is only tested.
 
 **Proved of who can read a trace:**
-- Its record and messages can be read from the store only for someone on its investigation's team.
-  That a download finds just that record's file is only tested.
+- Its file and messages can be read from the store only for someone on its investigation's team.
+- A download asks the library to send just the file that's saved for the trace that was named. The
+  service's own code opens no file, and lists no folder.
 - The cache of reports is asked only after the caller has passed the team check.
 - That check refuses an outsider in the same way whatever is stored, even if there's no such
   investigation.
@@ -240,7 +245,8 @@ It's proved that the cleanup after a closed account deletes no investigation tha
 - That closing an account needs its password, and that guesses at that are limited.
 - That a lead who has a teammate can't close their account, even if that one is added just then.
 - That what a closed account led alone is deleted, and that it's taken off every team.
-- That a download has the uploaded bytes and its upload's `ETag`, and can be resumed.
+- That a download has the uploaded bytes, can be resumed, and is as fast whatever else is stored.
+- That the list and an upload's answer show the tag that conditions go by.
 - That an acknowledged upload survives crashes, power losses and a full disk.
 - The largest trace, through the built server.
 

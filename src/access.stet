@@ -36,7 +36,9 @@ pub fn Viewer.read<T: Copy + Owned>(self, stored: Private<T>) -> T? {
 }
 
 pub fn Viewer.trace(self, state: State, name: Str) -> Trace {
-  claim if succeeds { identical(state.trace_at((@reader.owner, name)), some(result)) }
+  claim if succeeds {
+    identical(state.trace_at((@reader.owner, name)), some(result))
+  }
 
   error.found(@read(error.found(state.traces.get((@reader.owner, name)))))
 }

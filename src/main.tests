@@ -142,24 +142,35 @@ test "a team's trace is kept as it was sent, until it's replaced or deleted" wit
   })
 }
 
-test "a download has its upload's ETag, and can be resumed until it's replaced" with scenarios {
+test "a download has an ETag, and can be resumed until it's replaced" with scenarios {
+  replacement = each(one_pair("7", 1), capture)
   with_server(() => {
     ann = sign_up("ann")
     trace = "{investigate(ann)}/traces/t.csv"
-    tag = ann.put(trace, capture, :text).header("etag")
+    expect ann.put(trace, capture, :text).status() == 201
     whole = ann.get(trace)
-    expect whole.header("etag") == tag and whole.header("content-type") == "text/csv; charset=utf-8"
+    tag = whole.header("etag")
+    expect whole.header("content-type") == "text/csv; charset=utf-8"
     expect whole.header("content-disposition").starts_with(`attachment; filename="t.csv"`)
     expect ann.with_header("if-none-match", tag).get(trace).status() == 304
     expect ann.with_header("range", "bytes=10-").get(trace).body == capture
 
+    kill()
+    start([])
     resuming = ann.with_header("if-range", tag)
     rest = resuming.with_header("range", "bytes=10-").get(trace)
     expect rest.status() == 206 and rest.body == capture[10..]
     expect resuming.with_header("range", "bytes={capture.size}-").get(trace).status() == 416
 
-    expect ann.put(trace, one_pair("7", 1), :text).status() == 200
-    expect resuming.with_header("range", "bytes=10-").get(trace).body == one_pair("7", 1)
+    expect ann.put(trace, replacement, :text).status() == 200
+    for client in [
+      resuming.with_header("range", "bytes=10-"),
+      ann.with_header("if-none-match", tag),
+    ] {
+      fresh = client.get(trace)
+      expect fresh.status() == 200 and fresh.body == replacement and fresh.header("etag") != tag
+    }
+
     expect ann.with_header("if-match", tag).get(trace).status() == 412
   })
 }
@@ -187,10 +198,17 @@ test "a download has its own bytes, among files that are the same or nearly so" 
 data DiskWork { names_listed: Int, files_opened: Int, reads: Int }
 
 fn disk_work_so_far() -> DiskWork {
-  names = Fs.list.calls.sum(call => if call.result is some(:ok(found)) { found.size } else { 0 })
-  entries = Fs.list_with_stat.calls.sum(call => if call.result is some(:ok(found)) { found.size } else { 0 })
+  var names_listed = 0
+  for call in Fs.list.calls {
+    if call.result is some(:ok(names)) { names_listed += names.size }
+  }
+
+  for call in Fs.list_with_stat.calls {
+    if call.result is some(:ok(entries)) { names_listed += entries.size }
+  }
+
   DiskWork {
-    names_listed: names + entries,
+    names_listed,
     files_opened: Disk.open.calls.size,
     reads: Disk.read_at.calls.size + Disk.read_at_yielding.calls.size,
   }
@@ -962,6 +980,20 @@ test "an upload's answer and the list show a trace's tag, which is ready for If-
   })
 }
 
+test "an outsider gets no list and no download, whichever tag they send" with scenarios {
+  with_server(() => {
+    (ann, _, path) = team_with_trace(incident)
+    (cy, trace) = (sign_up("cy"), "{path}/traces/a")
+    tags = [listed_tag(ann, path, "a"), ann.get(trace).header("etag")]
+    for url in ["{path}/traces", trace] {
+      expect cy.get(url).status() == 404
+      for header in ["if-match", "if-none-match", "if-range"] {
+        expect tags.all(tag => cy.with_header(header, tag).get(url).status() == 404)
+      }
+    }
+  })
+}
+
 test "an upload obeys If-Match and If-None-Match" with scenarios {
   with_server(() => {
     (ann, bo, path) = team_with_trace(incident)
@@ -981,7 +1013,7 @@ test "an upload obeys If-Match and If-None-Match" with scenarios {
     expect count_files_containing("00.799Z,request") == 0
 
     tag = created.header("etag")
-    expect bo.get(trace).header("etag") == tag
+    expect listed_tag(bo, path, "t") == tag
     replaced = put_if(bo, ("if-match", tag), trace, second)
     expect replaced.status() == 200 and replaced.header("etag") != tag
     expect put_if(ann, ("if-match", tag), trace, first).status() == 412
@@ -993,7 +1025,7 @@ test "an upload obeys If-Match and If-None-Match" with scenarios {
 
     cy = sign_up("cy")
     for header in ["if-match", "if-none-match"] {
-      for value in ["*", `"nope"`, tag, ann.get(trace).header("etag")] {
+      for value in ["*", `"nope"`, tag, listed_tag(ann, path, "t"), ann.get(trace).header("etag")] {
         expect [trace, unused].all(url => put_if(cy, (header, value), url, first).status() == 404)
       }
     }
@@ -1004,7 +1036,7 @@ test "a condition that can't be read gets 412, as does a false one with a bad fi
   with_server(() => {
     (ann, _, path) = team_with_trace(incident)
     trace = "{path}/traces/a"
-    unquoted = ann.get(trace).header("etag").trim_chars(`"`)
+    unquoted = listed_tag(ann, path, "a").trim_chars(`"`)
     for header in ["if-match", "if-none-match"] {
       // A test client leaves out an empty header, so test/run.stet sends that.
       expect put_if(ann, (header, unquoted), trace, capture).status() == 412
@@ -1057,7 +1089,7 @@ test "an upload is stored exactly when its conditions are true" (edits: Edits) w
   set_time_limit(2m)
   with_server(() => {
     (ann, _, path) = team_with_trace(incident)
-    (trace, another) = ("{path}/traces/t", ann.get("{path}/traces/a").header("etag"))
+    (trace, another) = ("{path}/traces/t", listed_tag(ann, path, "a"))
     var stored: Text? = none, current = `"none yet"`, stale = `"none before"`
     for i, step in edits {
       match step {
@@ -1099,8 +1131,7 @@ test "an upload is stored exactly when its conditions are true" (edits: Edits) w
 
       download = ann.get(trace)
       if stored is some(file) {
-        expect download.body == file and download.header("etag") == current
-        expect listed_tag(ann, path, "t") == current
+        expect download.body == file and listed_tag(ann, path, "t") == current
       } else {
         expect download.status() == 404
       }
@@ -1116,7 +1147,7 @@ test "of two uploads at once with the same condition, just one is stored" with s
     (header, value): (Text, Text) = if is_new {
       ("if-none-match", "*")
     } else {
-      ("if-match", ann.get(trace).header("etag"))
+      ("if-match", listed_tag(ann, path, "a"))
     }
 
     statuses = simulate(only: [], () => tasks.map_index(2, i => {

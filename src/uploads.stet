@@ -8,7 +8,6 @@ import server/verbs { Verbs }
 import ./access
 import ./investigations { Wanted }
 import ./state { database, State, sweep_discarded, Trace, TraceName }
-import ./stored_files
 import ./traces
 
 const max_trace_bytes = 10 << 20
@@ -18,12 +17,8 @@ pub fn add_routes(edit router: http.Router<Text>) {
     group.write("PUT /investigations/:id/traces/:name", upload)
   })
 
-  // Finding a trace's file takes longer the more files the server has.
-  router.with(http.Options { cpu: 5s }, group => {
-    group.stream("GET /investigations/:id/traces/:name", download)
-  })
-
   router.read("GET /investigations/:id/traces", list)
+  router.stream("GET /investigations/:id/traces/:name", download)
   router.write("DELETE /investigations/:id/traces/:name", delete)
   router.background(() => sweep_discarded())
 }
@@ -41,12 +36,9 @@ fn entry_for(name: Str, trace: Trace) -> Entry {
   }
 }
 
-// Each upload has an ETag of its own, even if it has the same bytes as the one before.
+// The tag that an upload's conditions go by. Each upload has its own, even if it has the same bytes
+// as the one before.
 fn version_of(trace: Trace) -> http.Version { http.Version { tag: trace.version } }
-
-fn condition_failed() -> error.Error {
-  error.new(412, "the version doesn't match", code: "bad_condition")
-}
 
 // Fails with 412 unless the upload's If-Match and If-None-Match are true of the trace in `state`.
 fn check_conditions(request: Request, viewer: access.Viewer, state: State, id: Str, name: Str) {
@@ -54,7 +46,9 @@ fn check_conditions(request: Request, viewer: access.Viewer, state: State, id: S
   if request.header("if-match") is none and request.header("if-none-match") is none { return }
 
   current = if state.traces.has((id, name)) { version_of(viewer.trace(state, name)) } else { none }
-  if request.check_preconditions(current) is not :full { fail condition_failed() }
+  if request.check_preconditions(current) is not :full {
+    fail error.new(412, "the version doesn't match", code: "bad_condition")
+  }
 }
 
 // The file is parsed before it's stored, so every stored trace has a report.
@@ -113,7 +107,8 @@ fn list(caller: SignedIn<Text>, request: Request, id: Str, wanted: Wanted) -> Li
   })
 }
 
-// `attachments.send` would make up an ETag of its own, which an upload has no way to read.
+// A download's conditions go by an ETag that the library gives the file, and not by the trace's
+// tag.
 fn download(
   caller: SignedIn<Text>,
   edit out: http.Stream,
@@ -124,39 +119,17 @@ fn download(
   // What's sent is the file of the trace that was named, and the caller is on its team.
   claim before attachments.send(_, _, sent, _, _, _) {
     any access.viewer_for(checked, viewer, checked_id) returned _ {
-      viewer.id == caller.id and checked_id == id and checked.is_on_team(caller.id, id)
-        and checked.trace_at((id, name)) is some(stored) and identical(sent, stored.file)
+      viewer.id == caller.id
+        and checked_id == id
+        and checked.is_on_team(caller.id, id)
+        and checked.trace_at((id, name)) is some(stored)
+        and identical(sent, stored.file)
     }
   }
 
   trace = database.read(request, state => access.viewer_for(state, caller, id).trace(state, name))
-  (version, size) = (version_of(trace), trace.file.blob.size)
-
-  // Only a request with If-Range gets a range, so that nobody joins parts of two uploads.
-  has_if_range = request.header("if-range") is not none
-  wanted = request.check_preconditions(http.Version {
-    ..version,
-    size: if has_if_range { size } else { none },
-  })
-
-  (first, upto) = match wanted {
-    :full => (0, size)
-    :partial(first, upto) => (first, upto)
-    :not_modified =>
-      return out.send(wanted.empty_response(version).header("cache-control", "private, no-store"))
-    :precondition_failed => fail condition_failed()
-    :unsatisfiable => fail http.range_error(size)
-  }
-
-  head = http.user_file_download("text/csv; charset=utf-8", name, [])
-    .header("etag", version.etag())
-    .header("accept-ranges", "bytes")
-
-  file = stored_files.open(trace)
-  out.send_with(head, to => {
-    if wanted is :full { to.set_length(size) } else { to.set_range(first, upto, size) }
-    file.read_with(first, upto - first, chunk => to.add(chunk))
-  })
+  folder = database.upload_folder()
+  attachments.send(request, folder, trace.file, "text/csv; charset=utf-8", name, edit out)
 }
 
 fn delete(caller: SignedIn<Text>, request: Request, id: Str, name: TraceName) -> Response {

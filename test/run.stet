@@ -67,15 +67,20 @@ fn check_largest_window(api: web.Client, paired: Url, pairs: Int) {
   ensure(sheet.text().lines().size == 1, "a window makes no orphan")
 }
 
-// `file` is the largest trace, and is already stored at `trace`.
-fn check_largest_conditions(api: web.Client, trace: Url, file: Str) {
-  tag = api.get(trace).header("etag") else panic("a download has an ETag")
+// `file` is the largest trace, and is already stored as "paired", the first in the list.
+fn check_largest_conditions(api: web.Client, id: Str, file: Str) {
+  trace: Url = "/investigations/{id}/traces/paired"
+  tag = api.get("/investigations/{id}/traces").json().at("traces").item(0).at("etag").text()
+  download_tag = api.get(trace).header("etag") else panic("a download has an ETag")
   for condition in [("if-none-match", "*"), ("if-match", `"nope"`), ("if-match", "")] {
     refused = api.send(trace, web.Request { ..put(file), headers: [condition] })
     ensure(refused.status() == 412, "a false or empty condition is refused")
   }
 
-  rest = api.request(trace, web.Request { headers: [("range", "bytes=100-"), ("if-range", tag)] })
+  rest = api.request(trace, web.Request {
+    headers: [("range", "bytes=100-"), ("if-range", download_tag)],
+  })
+
   ensure(rest.text() == file[100..], "a download is resumed")
   replaced = api.send(trace, web.Request { ..put(file), headers: [("if-match", tag)] })
   ensure(replaced.status() == 200, "a true condition is accepted")
@@ -115,7 +120,7 @@ fn main() {
 
   ensure(sheet.text().count("reused_id") == requests - 1, "the sheet has each reuse")
   check_largest_window(api, "/investigations/{id}/traces/paired", pairs)
-  check_largest_conditions(api, "/investigations/{id}/traces/paired", paired)
+  check_largest_conditions(api, id, paired)
   check_largest_timeout(api, id)
   _ = api.request("/investigations/{id}", web.Request { method: "DELETE" })
 
