@@ -8,10 +8,17 @@ import ./built { add_teammate, ensure, investigate, sign_up }
 // With the longest title, their investigations come to over the 64 MiB that a change may write.
 const strangers = 85
 
-// Waits up to 30 s for `path` to be gone.
-fn disappears(path: Path) -> Bool {
+const trace_bytes = 1 << 20
+
+// Whether the folder that server/attachments keeps its files in is large enough to hold the trace.
+fn has_trace() -> Bool {
+  io.walk("data/blobs", _ => true).sum(entry => entry.stat.size) >= trace_bytes
+}
+
+// Waits up to 30 s for the trace to be gone.
+fn trace_disappears() -> Bool {
   for _ in 0..30 {
-    if not io.exists(path) { return true }
+    if not has_trace() { return true }
     _ = Timer.sleep(1s)
   }
 
@@ -23,9 +30,9 @@ fn main() {
   ann = sign_up("ann")
 
   // Nobody else can see what she leads alone, so this watches its trace's file.
-  _ = ann.request("/investigations/{investigate(ann)}/traces/t", built.put(built.header))
-  [file] = io.list_names("data/blobs").filter(name => not name.starts_with("-"))
-    else panic("one file is stored")
+  file = built.header.pad_end(trace_bytes, '\n')
+  _ = ann.request("/investigations/{investigate(ann)}/traces/t", built.put(file))
+  ensure(has_trace(), "her trace's file is stored")
 
   for number in 0..strangers {
     stranger = sign_up("stranger{number}")
@@ -35,6 +42,6 @@ fn main() {
   }
 
   built.close_account(ann)
-  ensure(disappears("data/blobs/{file}"), "Ann's investigation goes with her account")
+  ensure(trace_disappears(), "Ann's investigation goes with her account")
   _ = exec.stop(server, :kill, 0s)
 }
