@@ -96,8 +96,8 @@ just one is stored.
 
 A trace's tag is its `etag` in the list of traces. The answer to a successful upload has it too, as
 `etag` and in its `ETag` header. It includes its quotes, so send it as it is. **Get the tag before
-you download the file that you mean to replace.** If you get it afterwards, it may be that of a newer
-upload, which you'd then replace without having seen it.
+you download the file that you mean to replace.** If you get it afterwards, it may be that of a
+newer upload, which you'd then replace without having seen it.
 
 **A download's `ETag` is another one, so don't use it in an upload's condition.** It's for the
 download's own conditions: `If-None-Match` to get 304, and `If-Range` to resume. It too changes when
