@@ -8,46 +8,9 @@ import server/scenarios {
   kill, power_loss, start, wait,
 }
 import server/two_worlds
-
-fn with_server(scenario: fn()) { scenarios.run(main, scenario) }
-
-fn sign_up_with(name: Str, password: Str) -> TestClient {
-  login = json.object().put("name", name).put("password", password).finish()
-  as_user(name).with_login(anonymous().post("/join", login))
-}
-
-fn sign_up(name: Str) -> TestClient { sign_up_with(name, "{name} password") }
-
-fn log_in(name: Str) -> TestClient {
-  as_user(name)
-    .with_login(anonymous().post("/login", "name={name}&password={name}+password", :form))
-}
-
-// Starts an investigation, and returns its path.
-fn investigate(lead: TestClient) -> Text {
-  reply = lead.post("/investigations", "\{\"title\":\"Calls that {lead.name} dropped\"}")
-  expect reply.status() == 201
-  "/investigations/{reply.text_at("id")}"
-}
-
-// Line 5 reuses an ID, and line 7 is an orphan.
-const capture = """
-  timestamp,direction,transaction_id,note
-  2027-01-07T08:00:00.000Z,request,17,attach
-  2027-01-07T08:00:00.010Z,request,18,attach
-  2027-01-07T08:00:00.025Z,response,18,ok
-  2027-01-07T08:00:00.030Z,request,17,retry
-  2027-01-07T08:00:00.040Z,response,17,ok
-  2027-01-07T08:00:00.050Z,response,99,ok
-  """
-
-// A trace with one pair, whose latency is `seconds`.
-fn one_pair(id: Str, seconds: Int) -> Text {
-  """
-    timestamp,direction,transaction_id
-    2027-01-07T08:00:00Z,request,{id}
-    2027-01-07T08:00:{seconds.zero_pad(2)}Z,response,{id}
-    """
+import ./scenes/helpers {
+  capture, close_account, close_with, incident, investigate, log_in, one_pair, outline, set_timeout,
+  sheet_rows, sign_up, sign_up_with, stall, team_with_trace, trace_of, upload_pair, with_server,
 }
 
 test "an investigation is started once for each idempotency key, even across a crash"
@@ -416,66 +379,10 @@ test "reports that are read while a trace is replaced leave nothing stale" with 
   })
 }
 
-// Writes a trace from a script such as ">7@0 <7@100.001", where > is a request and < is a response.
-// Each has its ID, and then its milliseconds after 08:00.
-fn trace_of(script: Str) -> Text {
-  var file = "timestamp,direction,transaction_id\n"
-  for word in script.words() {
-    (id, time) = word[1..].cut('@')
-    (ms, fraction) = (time else panic("a message has a time")).cut('.')
-    digits = ms.pad_start(5, '0') + (fraction else "")
-    direction = if word.starts_with(">") { "request" } else { "response" }
-    file.add("2027-01-07T08:00:{digits[..2]}.{digits[2..]}Z,{direction},{id}\n")
-  }
-
-  file
-}
-
 // The response to line 2 was lost.
 const lost_response = ">7@0 >7@1000 <7@1010 >7@2000 <7@2010"
 
-// Ann leads an investigation with Bo, and its trace "a" is `script`. Returns its path last.
-fn team_with_trace(script: Str) -> (TestClient, TestClient, Text) {
-  (ann, bo) = (sign_up("ann"), sign_up("bo"))
-  path = investigate(ann)
-  expect ann.put("{path}/team/bo", "").status() == 204
-  expect ann.put("{path}/traces/a", trace_of(script), :text).status() == 201
-  (ann, bo, path)
-}
-
 fn team_with_lost_response() -> (TestClient, TestClient, Text) { team_with_trace(lost_response) }
-
-fn set_timeout(client: TestClient, path: Str, ms: Int) -> Reply {
-  client.put("{path}/timeout", json.object().put("timeout_ms", ms).finish())
-}
-
-// Returns a line for each entry in a report's lists.
-fn outline(report: Reply) -> List<Text> {
-  var entries = List<Text>()
-  for i in 0..report.int_at("pairs.size") {
-    lines = "{report.int_at("pairs.{i}.request.line")}-{report.int_at("pairs.{i}.response.line")}"
-    mark = if report.json_at("pairs.{i}.ambiguous") == "true" { " ambiguous" } else { "" }
-    entries.push("pair {lines} {report.json_at("pairs.{i}.latency_us")}{mark}")
-  }
-
-  for i in 0..report.int_at("problems.size") {
-    var entry = "{report.text_at("problems.{i}.kind")} {report.int_at("problems.{i}.message.line")}"
-    for field in ["open_request", "late_for"] {
-      if report.json_at("problems.{i}.{field}") == "null" { continue }
-      entry.add(" {field} {report.int_at("problems.{i}.{field}.line")}")
-    }
-
-    entries.push(entry)
-  }
-
-  for i in 0..report.int_at("unanswered.size") {
-    entries.push("unanswered {report.int_at("unanswered.{i}.request.line")}")
-  }
-
-  entries
-}
-
-fn sheet_rows(sheet: Reply) -> List<Text> { sheet.body.lines()[1..].map(line => "{line}") }
 
 // Checks the report, figures and sheet of `lost_response`, under a timeout that's too long to
 // matter, or none.
@@ -651,8 +558,6 @@ test "reports that are read while the timeout changes leave nothing stale" with 
     expect_spoiled(bo, trace)
   })
 }
-
-const incident = ">1@0 <1@10 >2@1000 >3@1100 <3@1150 <2@1400 <9@1500 >4@2000 <4@2020 >5@2500"
 
 const one_second = "since=2027-01-07T08:00:01Z&until=2027-01-07T08:00:02Z"
 const views: List<Text> = ["report", "latency", "problems.csv"]
@@ -833,9 +738,6 @@ test "a window's edges make no orphan, and leave no request unanswered" with sce
     expect sheet_rows(bo.get("{trace}/problems.csv?{one_second}")).is_empty()
   })
 }
-
-// The call on line 2 waits through all of `one_second`.
-const stall = ">1@900 >2@1100 <2@1110 <1@2100"
 
 test "a window shows a call that waited through all of it" with scenarios {
   with_server(() => {
@@ -1270,10 +1172,6 @@ test "the server agrees with a plain map of teams and traces" (actions: Actions)
   })
 }
 
-fn upload_pair(client: TestClient, path: Str, i: Int) -> Reply {
-  client.put("{path}/traces/{i}", one_pair("7", i), :text)
-}
-
 // This runs many times, each with a different fault inside `simulate`: a crash, a power loss, a
 // full disk or a failed sync, at each write and sync in turn.
 test "whatever fails, an acknowledged upload is kept, and a report agrees with its file"
@@ -1384,12 +1282,6 @@ test "each route keeps teams apart" with scenarios {
 test "no sequence of requests breaks a rule" (seed: request_search.Seed) with scenarios {
   request_search.run(with_server, seed, set_up_team)
 }
-
-fn close_with(client: TestClient, password: Str) -> Reply {
-  client.call("DELETE", "/me", json.object().put("password", password).finish())
-}
-
-fn close_account(client: TestClient) -> Reply { close_with(client, "{client.name} password") }
 
 test "a new session needs the password to delete the account" with scenarios {
   with_server(() => {

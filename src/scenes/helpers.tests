@@ -1,0 +1,116 @@
+// What the scenes share. A scene runs the real server on a simulated network, disk and clock.
+import json
+import server/scenarios { Reply, TestClient, anonymous, as_user }
+import ../main
+
+pub fn with_server(scenario: fn()) { scenarios.run(main.main, scenario) }
+
+pub fn sign_up_with(name: Str, password: Str) -> TestClient {
+  login = json.object().put("name", name).put("password", password).finish()
+  as_user(name).with_login(anonymous().post("/join", login))
+}
+
+pub fn sign_up(name: Str) -> TestClient { sign_up_with(name, "{name} password") }
+
+pub fn log_in(name: Str) -> TestClient {
+  as_user(name)
+    .with_login(anonymous().post("/login", "name={name}&password={name}+password", :form))
+}
+
+pub fn close_with(client: TestClient, password: Str) -> Reply {
+  client.call("DELETE", "/me", json.object().put("password", password).finish())
+}
+
+pub fn close_account(client: TestClient) -> Reply { close_with(client, "{client.name} password") }
+
+// Starts an investigation, and returns its path.
+pub fn investigate(lead: TestClient) -> Text {
+  reply = lead.post("/investigations", "\{\"title\":\"Calls that {lead.name} dropped\"}")
+  expect reply.status() == 201
+  "/investigations/{reply.text_at("id")}"
+}
+
+// Ann leads an investigation with Bo, and its trace "a" is `script`. Returns its path last.
+pub fn team_with_trace(script: Str) -> (TestClient, TestClient, Text) {
+  (ann, bo) = (sign_up("ann"), sign_up("bo"))
+  path = investigate(ann)
+  expect ann.put("{path}/team/bo", "").status() == 204
+  expect ann.put("{path}/traces/a", trace_of(script), :text).status() == 201
+  (ann, bo, path)
+}
+
+pub fn set_timeout(client: TestClient, path: Str, ms: Int) -> Reply {
+  client.put("{path}/timeout", json.object().put("timeout_ms", ms).finish())
+}
+
+pub fn upload_pair(client: TestClient, path: Str, i: Int) -> Reply {
+  client.put("{path}/traces/{i}", one_pair("7", i), :text)
+}
+
+// Line 5 reuses an ID, and line 7 is an orphan.
+pub const capture = """
+  timestamp,direction,transaction_id,note
+  2027-01-07T08:00:00.000Z,request,17,attach
+  2027-01-07T08:00:00.010Z,request,18,attach
+  2027-01-07T08:00:00.025Z,response,18,ok
+  2027-01-07T08:00:00.030Z,request,17,retry
+  2027-01-07T08:00:00.040Z,response,17,ok
+  2027-01-07T08:00:00.050Z,response,99,ok
+  """
+
+// A trace with one pair, whose latency is `seconds`.
+pub fn one_pair(id: Str, seconds: Int) -> Text {
+  """
+    timestamp,direction,transaction_id
+    2027-01-07T08:00:00Z,request,{id}
+    2027-01-07T08:00:{seconds.zero_pad(2)}Z,response,{id}
+    """
+}
+
+// Writes a trace from a script such as ">7@0 <7@100.001", where > is a request and < is a response.
+// Each has its ID, and then its milliseconds after 08:00.
+pub fn trace_of(script: Str) -> Text {
+  var file = "timestamp,direction,transaction_id\n"
+  for word in script.words() {
+    (id, time) = word[1..].cut('@')
+    (ms, fraction) = (time else panic("a message has a time")).cut('.')
+    digits = ms.pad_start(5, '0') + (fraction else "")
+    direction = if word.starts_with(">") { "request" } else { "response" }
+    file.add("2027-01-07T08:00:{digits[..2]}.{digits[2..]}Z,{direction},{id}\n")
+  }
+
+  file
+}
+
+pub const incident = ">1@0 <1@10 >2@1000 >3@1100 <3@1150 <2@1400 <9@1500 >4@2000 <4@2020 >5@2500"
+
+// The call on line 2 waits through all of the second from 08:00:01.
+pub const stall = ">1@900 >2@1100 <2@1110 <1@2100"
+
+// Returns a line for each entry in a report's lists.
+pub fn outline(report: Reply) -> List<Text> {
+  var entries = List<Text>()
+  for i in 0..report.int_at("pairs.size") {
+    lines = "{report.int_at("pairs.{i}.request.line")}-{report.int_at("pairs.{i}.response.line")}"
+    mark = if report.json_at("pairs.{i}.ambiguous") == "true" { " ambiguous" } else { "" }
+    entries.push("pair {lines} {report.json_at("pairs.{i}.latency_us")}{mark}")
+  }
+
+  for i in 0..report.int_at("problems.size") {
+    var entry = "{report.text_at("problems.{i}.kind")} {report.int_at("problems.{i}.message.line")}"
+    for field in ["open_request", "late_for"] {
+      if report.json_at("problems.{i}.{field}") == "null" { continue }
+      entry.add(" {field} {report.int_at("problems.{i}.{field}.line")}")
+    }
+
+    entries.push(entry)
+  }
+
+  for i in 0..report.int_at("unanswered.size") {
+    entries.push("unanswered {report.int_at("unanswered.{i}.request.line")}")
+  }
+
+  entries
+}
+
+pub fn sheet_rows(sheet: Reply) -> List<Text> { sheet.body.lines()[1..].map(line => "{line}") }
