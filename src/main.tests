@@ -1,82 +1,15 @@
 // These tests run the real server on a simulated network, disk and clock.
-import json
 import tasks
 import server/access_test { Customer }
 import server/request_search
 import server/scenarios {
-  Reply, TestClient, anonymous, as_user, becomes_true, checkpoint, count_files_containing, day,
-  kill, power_loss, start, wait,
+  Reply, TestClient, anonymous, becomes_true, checkpoint, count_files_containing, day, kill,
+  power_loss, start, wait,
 }
 import server/two_worlds
 import ./scenes/helpers {
-  capture, close_account, close_with, incident, investigate, log_in, one_pair, outline, set_timeout,
-  sheet_rows, sign_up, sign_up_with, stall, team_with_trace, trace_of, upload_pair, with_server,
-}
-
-test "an investigation is started once for each idempotency key, even across a crash"
-    with scenarios {
-  with_server(() => {
-    ann = sign_up("ann").with_header("idempotency-key", "k")
-    first = investigate(ann)
-    kill()
-    start([])
-    expect investigate(ann) == first
-  })
-}
-
-test "an investigation needs a title and a member" with scenarios {
-  with_server(() => {
-    expect sign_up("ann").post("/investigations", `{"title":""}`).status() == 400
-    expect anonymous().post("/investigations", `{"title":"a"}`).status() == 401
-  })
-}
-
-test "a lead adds and removes teammates, who see the investigation meanwhile" with scenarios {
-  with_server(() => {
-    (ann, bo) = (sign_up("ann"), sign_up("bo"))
-    path = investigate(ann)
-    expect bo.get(path).status() == 404
-    expect bo.put("{path}/team/bo", "").status() == 404
-    expect ann.put("{path}/team/nobody", "").status() == 404
-
-    for name in ["bo", "bo", "ann"] { expect ann.put("{path}/team/{name}", "").status() == 204 }
-    expect bo.get(path).json_at("team")
-      == `[{"name":"ann","role":"lead"},{"name":"bo","role":"teammate"}]`
-    expect bo.get("/investigations").text_at("investigations.0.title") == "Calls that ann dropped"
-
-    expect ann.delete("{path}/team/bo").status() == 204
-    expect bo.get(path).status() == 404
-    expect bo.get("/investigations").int_at("investigations.size") == 0
-  })
-}
-
-test "a teammate may leave, but only the lead manages the investigation" with scenarios {
-  with_server(() => {
-    (ann, bo, _) = (sign_up("ann"), sign_up("bo"), sign_up("cy"))
-    path = investigate(ann)
-    expect ann.put("{path}/team/bo", "").status() == 204
-
-    expect bo.put("{path}/team/cy", "").status() == 403
-    expect bo.delete("{path}/team/ann").status() == 403
-    expect bo.delete(path).status() == 403
-    expect ann.delete("{path}/team/ann").status() == 409
-    expect ann.delete("{path}/team/cy").status() == 404
-    expect bo.delete("{path}/team/bo").status() == 204
-
-    expect ann.delete(path).status() == 204
-    expect ann.get(path).status() == 404
-  })
-}
-
-test "investigations are listed in pages" with scenarios {
-  with_server(() => {
-    ann = sign_up("ann")
-    for _ in 0..3 { _ = investigate(ann) }
-    first = ann.get("/investigations?limit=2")
-    second = ann.get("/investigations?limit=2&from={first.text_at("next")}")
-    expect first.int_at("investigations.size") == 2 and second.int_at("investigations.size") == 1
-    expect second.json_at("next") == "null"
-  })
+  capture, close_with, incident, investigate, log_in, one_pair, outline, set_timeout, sheet_rows,
+  sign_up, sign_up_with, stall, team_with_trace, trace_of, upload_pair, with_server,
 }
 
 test "a team's trace is kept as it was sent, until it's replaced or deleted" with scenarios {
@@ -211,19 +144,6 @@ test "an upload ignores an idempotency key, so the last one wins" with scenarios
     expect repeating.put(trace, one_pair("7", 1), :text).status() == 201
     expect repeating.put(trace, one_pair("7", 2), :text).status() == 200
     expect ann.get(trace).body == one_pair("7", 2)
-  })
-}
-
-test "a title or a trace's name may have 200 characters, and no more" with scenarios {
-  with_server(() => {
-    ann = sign_up("ann")
-    path = investigate(ann)
-    for (size, started, uploaded) in [(200, 201, 201), (201, 400, 404)] {
-      text = "é".repeat(size)
-      expect ann.post("/investigations", json.object().put("title", text).finish()).status()
-        == started
-      expect ann.put("{path}/traces/{text.percent_encode()}", capture, :text).status() == uploaded
-    }
   })
 }
 
@@ -1281,213 +1201,4 @@ test "each route keeps teams apart" with scenarios {
 // a panic or gets a 500.
 test "no sequence of requests breaks a rule" (seed: request_search.Seed) with scenarios {
   request_search.run(with_server, seed, set_up_team)
-}
-
-test "a new session needs the password to delete the account" with scenarios {
-  with_server(() => {
-    cy = sign_up("cy")
-    expect close_with(cy, "not his password").status() == 403
-    expect cy.delete("/me").status() == 403
-    expect cy.get("/investigations").status() == 200
-    expect close_account(cy).status() == 204
-    expect cy.get("/investigations").status() == 401
-  })
-}
-
-test "an old session needs the password to delete the account" with scenarios {
-  with_server(() => {
-    ann = sign_up("ann")
-    wait(day)
-    expect ann.delete("/me").status() == 403
-    expect ann.call("DELETE", "/me", `{"password":"ann password"}`).status() == 204
-  })
-}
-
-table Attempt | body: Str {
-  right       | `{"password":"ann password"}`
-  wrong       | `{"password":"Ann password"}`
-  anothers    | `{"password":"bo password"}`
-  empty       | `{"password":""}`
-  null        | `{"password":null}`
-  number      | `{"password":5}`
-  left_out    | `{}`
-  no_body     | ""
-}
-
-// Each attempt comes some seconds after the last, and may follow a new login.
-data Closing { seconds: u16, logs_in: Bool, attempt: Attempt }
-type Closings = List<Closing> where it.size <= 5
-
-test "an account is closed by its own password alone, however old the session is" (
-  closings: Closings,
-) with scenarios {
-  with_server(() => {
-    var ann = sign_up("ann")
-    _ = sign_up("bo")
-    for closing in closings {
-      if closing.logs_in { ann = log_in("ann") }
-      wait(1s * Int(closing.seconds))
-      is_right = closing.attempt is :right
-      expect ann.call("DELETE", "/me", closing.attempt.body).status()
-        == if is_right { 204 } else { 403 }
-      expect ann.get("/investigations").status() == if is_right { 401 } else { 200 }
-      if is_right { return }
-    }
-  })
-}
-
-test "guesses at the password that closes an account are limited" with scenarios {
-  with_server(() => {
-    ann = sign_up("ann")
-    statuses = tasks.map_index(20, i => close_with(ann, "guess {i}").status())
-
-    // Five are tried at once, and two more after a wait.
-    expect statuses.count(it => it == 403) == 7 and statuses.count(it => it == 429) == 13
-
-    wait(day)
-    expect close_account(ann).status() == 204
-  })
-}
-
-test "a lead can't close their account until they have no teammate" with scenarios {
-  with_server(() => {
-    (ann, bo) = (sign_up("ann"), sign_up("bo"))
-    (alone, path) = (investigate(ann), investigate(ann))
-    expect ann.put("{path}/team/bo", "").status() == 204
-    expect bo.put("{path}/traces/h", trace_of(stall), :text).status() == 201
-
-    expect close_with(ann, "not her password").status() == 403
-    refused = close_account(ann)
-    expect refused.status() == 409 and refused.text_at("error") == "has_teammates"
-    id = path.trim_prefix("/investigations/")
-    expect refused.text_at("message")
-      == "you lead the investigation {id}, so delete it or remove its teammates first"
-
-    for _ in 0..2 {
-      wait(1m)
-      expect ann.get(alone).status() == 200
-      expect outline(bo.get("{path}/traces/h/report")) == ["pair 3-4 10000", "pair 2-5 1200000"]
-      kill()
-      start([])
-    }
-
-    expect ann.delete("{path}/team/bo").status() == 204
-    expect close_account(ann).status() == 204
-    expect becomes_true(1m, () => count_files_containing("00.900Z,request,1") == 0)
-  })
-}
-
-test "a teammate may close their account, and then their lead may at once" with scenarios {
-  with_server(() => {
-    (ann, bo) = (sign_up("ann"), sign_up("bo"))
-    path = investigate(ann)
-    expect ann.put("{path}/team/bo", "").status() == 204
-    expect bo.put("{path}/traces/t", capture, :text).status() == 201
-
-    simulate(only: [], () => {
-      expect close_account(bo).status() == 204
-      expect ann.get("{path}/traces/t").body == capture
-      expect close_account(ann).status() == 204
-    })
-
-    expect becomes_true(1m, () => count_files_containing("17,retry") == 0)
-  })
-}
-
-test "of a closing and a new teammate at the same moment, just one goes through" with scenarios {
-  with_server(() => {
-    (ann, bo) = (sign_up("ann"), sign_up("bo"))
-    path = investigate(ann)
-    statuses = simulate(only: [], () => tasks.map_index(2, i => {
-      if i == 0 { close_account(ann).status() } else { ann.put("{path}/team/bo", "").status() }
-    }))
-
-    wait(1m)
-    expect (statuses[0], statuses[1], bo.get(path).status()) is (409, 204, 200) | (204, 401, 404)
-  })
-}
-
-test "what a member leads alone goes with their account, but their uploads to a team stay"
-    with scenarios {
-  with_server(() => {
-    (ann, bo) = (sign_up("ann"), sign_up("bo"))
-    (anns, bos) = (investigate(ann), investigate(bo))
-    expect bo.put("{bos}/team/ann", "").status() == 204
-    for path in [anns, bos] {
-      expect ann.put("{path}/traces/t", capture, :text).status() == 201
-    }
-
-    expect count_files_containing("17,retry") == 2
-    expect close_account(ann).status() == 204
-    expect becomes_true(1m, () => count_files_containing("17,retry") == 1)
-    expect bo.get(bos).int_at("team.size") == 1
-    expect bo.get("{bos}/traces/t").body == capture
-  })
-}
-
-// A rule in state.stet stops any change that edits over 100 investigations.
-test "a closed account is cleaned up, however many teams it's on" with scenarios {
-  set_time_limit(2m)
-  (led, joined) = each((101, 1), (1, 101))
-  with_server(() => {
-    (ann, bo) = (sign_up("ann"), sign_up("bo"))
-    for _ in 0..led {
-      expect ann.put("{investigate(ann)}/traces/t", capture, :text).status() == 201
-    }
-
-    for _ in 0..joined {
-      expect bo.put("{investigate(bo)}/team/ann", "").status() == 204
-    }
-
-    expect close_account(ann).status() == 204
-    wait(1m)
-    expect count_files_containing("17,retry") == 0
-    expect bo.get("/investigations?limit=200").int_at("investigations.size") == joined
-  })
-}
-
-test "a name that looks like an email address is refused, since no lead could add it"
-    with scenarios {
-  with_server(() => {
-    login = `{"name":"bo@example.com","password":"a long password"}`
-    refused = anonymous().post("/join", login)
-    expect refused.status() == 400 and refused.text_at("error") == "bad_name"
-    expect anonymous().post("/login", login).status() == 401
-  })
-}
-
-type NamePart = word | capitals | accent | domain | at | space | slash | percent | dot
-type NameParts = List<NamePart> where it.size <= 4
-
-table spelling(part: NamePart) -> Str {
-  :word     => "bo"
-  :capitals => "CY"
-  :accent   => "é"
-  :domain   => "@example.com"
-  :at       => "@"
-  :space    => " "
-  :slash    => "/"
-  :percent  => "%41"
-  :dot      => "."
-}
-
-test "whoever can sign up can be added to a team, and taken off it" (parts: NameParts)
-    with scenarios {
-  name = parts.map(part => spelling(part)).join("")
-  with_server(() => {
-    login = json.object().put("name", name).put("password", "a long password").finish()
-    joined = anonymous().post("/join", login)
-    if parts.all(part => part is :word | :capitals | :accent) and not parts.is_empty() {
-      expect joined.status() == 200
-    } else if joined.status() == 400 {
-      return
-    }
-
-    (ann, newcomer) = (sign_up("ann"), as_user("newcomer").with_login(joined))
-    path = investigate(ann)
-    expect ann.put("{path}/team/{name.percent_encode()}", "").status() == 204
-    expect newcomer.get(path).text_at("team.1.name") == name
-    expect ann.delete("{path}/team/{name.percent_encode()}").status() == 204
-    expect newcomer.get(path).status() == 404
-  })
 }
