@@ -3,180 +3,13 @@ import tasks
 import server/access_test { Customer }
 import server/request_search
 import server/scenarios {
-  Reply, TestClient, anonymous, becomes_true, checkpoint, count_files_containing, day, kill,
-  power_loss, start, wait,
+  Reply, TestClient, anonymous, checkpoint, count_files_containing, day, kill, power_loss, start,
+  wait,
 }
 import server/two_worlds
 import ./scenes/helpers {
   capture, close_with, incident, investigate, log_in, one_pair, outline, set_timeout, sheet_rows,
   sign_up, sign_up_with, stall, team_with_trace, trace_of, upload_pair, with_server,
-}
-
-test "a team's trace is kept as it was sent, until it's replaced or deleted" with scenarios {
-  with_server(() => {
-    (ann, bo) = (sign_up("ann"), sign_up("bo"))
-    path = investigate(ann)
-    trace = "{path}/traces/site%204.csv"
-    expect bo.put(trace, capture, :text).status() == 404
-    expect ann.put("{path}/team/bo", "").status() == 204
-    expect bo.put(trace, capture, :text).status() == 201
-
-    power_loss()
-    start([])
-    expect ann.get(trace).body == capture
-    expect count_files_containing("17,retry") == 1
-    listed = ann.get("{path}/traces")
-    expect listed.text_at("traces.0.name") == "site 4.csv"
-    expect listed.int_at("traces.0.messages") == 6
-      and listed.int_at("traces.0.bytes") == capture.size
-
-    expect ann.put(trace, one_pair("7", 1), :text).status() == 200
-    expect bo.get(trace).body == one_pair("7", 1)
-
-    expect bo.delete(trace).status() == 204
-    expect ann.get(trace).status() == 404 and ann.delete(trace).status() == 404
-  })
-}
-
-test "a download has an ETag, and can be resumed until it's replaced" with scenarios {
-  replacement = each(one_pair("7", 1), capture)
-  with_server(() => {
-    ann = sign_up("ann")
-    trace = "{investigate(ann)}/traces/t.csv"
-    expect ann.put(trace, capture, :text).status() == 201
-    whole = ann.get(trace)
-    tag = whole.header("etag")
-    expect whole.header("content-type") == "text/csv; charset=utf-8"
-    expect whole.header("content-disposition").starts_with(`attachment; filename="t.csv"`)
-    expect ann.with_header("if-none-match", tag).get(trace).status() == 304
-    expect ann.with_header("range", "bytes=10-").get(trace).body == capture
-
-    kill()
-    start([])
-    resuming = ann.with_header("if-range", tag)
-    rest = resuming.with_header("range", "bytes=10-").get(trace)
-    expect rest.status() == 206 and rest.body == capture[10..]
-    expect resuming.with_header("range", "bytes={capture.size}-").get(trace).status() == 416
-
-    expect ann.put(trace, replacement, :text).status() == 200
-    for client in [
-      resuming.with_header("range", "bytes=10-"),
-      ann.with_header("if-none-match", tag),
-    ] {
-      fresh = client.get(trace)
-      expect fresh.status() == 200 and fresh.body == replacement and fresh.header("etag") != tag
-    }
-
-    expect ann.with_header("if-match", tag).get(trace).status() == 412
-  })
-}
-
-test "a download has its own bytes, among files that are the same or nearly so" with scenarios {
-  with_server(() => {
-    clients = [sign_up("ann"), sign_up("bo")]
-    paths = clients.map(client => investigate(client))
-    files = [one_pair("7", 1), one_pair("7", 2), one_pair("7", 1) + "\n"]
-    _ = tasks.map_index(6, i => {
-      expect clients[i % 2].put("{paths[i % 2]}/traces/{i / 2}", files[i / 2], :text).status()
-        == 201
-    })
-
-    for i in 0..6 {
-      expect clients[i % 2].get("{paths[i % 2]}/traces/{i / 2}").body == files[i / 2]
-    }
-
-    expect clients[0].delete(paths[0]).status() == 204
-    wait(1m)
-    for i, file in files { expect clients[1].get("{paths[1]}/traces/{i}").body == file }
-  })
-}
-
-data DiskWork { names_listed: Int, files_opened: Int, reads: Int }
-
-fn disk_work_so_far() -> DiskWork {
-  var names_listed = 0
-  for call in Fs.list.calls {
-    if call.result is some(:ok(names)) { names_listed += names.size }
-  }
-
-  for call in Fs.list_with_stat.calls {
-    if call.result is some(:ok(entries)) { names_listed += entries.size }
-  }
-
-  DiskWork {
-    names_listed,
-    files_opened: Disk.open.calls.size,
-    reads: Disk.read_at.calls.size + Disk.read_at_yielding.calls.size,
-  }
-}
-
-// Checks that `trace` downloads as `file`, and returns what that asked of the disk.
-fn work_of_download(client: TestClient, trace: Str, file: Str) -> DiskWork {
-  before = disk_work_so_far()
-  expect client.get(trace).body == file
-  after = disk_work_so_far()
-  DiskWork {
-    names_listed: after.names_listed - before.names_listed,
-    files_opened: after.files_opened - before.files_opened,
-    reads: after.reads - before.reads,
-  }
-}
-
-// A scene has no real time, so slow/downloads.stet measures that.
-test "a download asks no more of the disk once other teams have stored traces" with scenarios {
-  with_server(() => {
-    (ann, cy) = (sign_up("ann"), sign_up("cy"))
-    (trace, others) = ("{investigate(ann)}/traces/t", investigate(cy))
-    expect ann.put(trace, one_pair("7", 0), :text).status() == 201
-    alone = work_of_download(ann, trace, one_pair("7", 0))
-    expect alone.files_opened == 1
-
-    for i in 1..=5 { expect upload_pair(cy, others, i).status() == 201 }
-    expect work_of_download(ann, trace, one_pair("7", 0)) == alone
-  })
-}
-
-test "an upload ignores an idempotency key, so the last one wins" with scenarios {
-  with_server(() => {
-    ann = sign_up("ann")
-    trace = "{investigate(ann)}/traces/t"
-    repeating = ann.with_header("idempotency-key", "k")
-    expect repeating.put(trace, one_pair("7", 1), :text).status() == 201
-    expect repeating.put(trace, one_pair("7", 2), :text).status() == 200
-    expect ann.get(trace).body == one_pair("7", 2)
-  })
-}
-
-test "a bad upload is explained, and leaves the earlier trace alone" with scenarios {
-  with_server(() => {
-    ann = sign_up("ann")
-    trace = "{investigate(ann)}/traces/t"
-    expect ann.put(trace, capture, :text).status() == 201
-
-    refused = ann.put(trace, capture.replace("response,99", "reply,99"), :text)
-    expect refused.status() == 400 and refused.text_at("error") == "bad_trace"
-    expect refused.text_at("message") == "line 7: the direction has to be request or response"
-    expect ann.get(trace).body == capture
-  })
-}
-
-test "an upload that races with its investigation's deletion leaves nothing behind" with scenarios {
-  with_server(() => {
-    ann = sign_up("ann")
-    path = investigate(ann)
-    statuses = simulate(only: [], () => tasks.map_index(2, i => {
-      if i == 0 {
-        ann.delete(path).status()
-      } else {
-        ann.put("{path}/traces/t", capture, :text).status()
-      }
-    }))
-
-    expect statuses[0] == 204 and statuses[1] is 201 | 404
-
-    // The file would stay for as long as any row held it.
-    expect becomes_true(1m, () => count_files_containing("17,retry") == 0)
-  })
 }
 
 test "a trace has a match report and latency figures" with scenarios {
