@@ -2,313 +2,11 @@
 import tasks
 import server/access_test { Customer }
 import server/request_search
-import server/scenarios {
-  Reply, TestClient, anonymous, checkpoint, day, kill, power_loss, start, wait,
-}
+import server/scenarios { Reply, TestClient, anonymous, checkpoint, power_loss, start }
 import server/two_worlds
 import ./scenes/helpers {
   capture, close_with, incident, investigate, log_in, one_pair, outline, set_timeout, sheet_rows,
-  sign_up, sign_up_with, stall, team_with_trace, trace_of, upload_pair, with_server,
-}
-
-test "a trace has a match report and latency figures" with scenarios {
-  with_server(() => {
-    ann = sign_up("ann")
-    trace = "{investigate(ann)}/traces/t"
-    expect ann.get("{trace}/report").status() == 404
-    expect ann.put(trace, capture, :text).status() == 201
-
-    report = ann.get("{trace}/report")
-    expect report.int_at("pairs.size") == 2 and report.int_at("problems.size") == 2
-    expect report.text_at("pairs.0.transaction_id") == "18"
-    expect report.int_at("pairs.0.latency_us") == 15_000
-    expect report.int_at("pairs.1.request.line") == 2
-      and report.int_at("pairs.1.response.line") == 6
-    expect report.text_at("problems.0.kind") == "reused_id"
-    expect report.text_at("problems.1.kind") == "orphan_response"
-    expect report.int_at("unanswered.0.request.line") == 5
-    expect ann.get("{trace}/report?page=2").status() == 404
-    expect ann.get("{trace}/report?page=0").status() == 400
-
-    figures = ann.get("{trace}/latency")
-    expect figures.int_at("all.mean_us") == 27_500
-      and figures.int_at("unambiguous.max_us") == 15_000
-  })
-}
-
-test "a long trace is matched across its batches, and can be replaced" with scenarios {
-  set_time_limit(2m)
-  with_server(() => {
-    ann = sign_up("ann")
-    trace = "{investigate(ann)}/traces/t"
-    var file = "timestamp,direction,transaction_id\n"
-    for id in 0..5_001 { file.add("2027-01-07T08:00:00Z,request,{id}\n") }
-    for id in reverse 0..5_001 { file.add("2027-01-07T08:00:01Z,response,{id}\n") }
-    expect ann.put(trace, file, :text).status() == 201
-
-    expect ann.get("{trace}/report").int_at("pairs.size") == 5_000
-    last = ann.get("{trace}/report?page=2")
-    expect last.int_at("pages") == 2 and last.int_at("totals.pairs") == 5_001
-    expect last.int_at("pairs.0.request.line") == 2
-      and last.int_at("pairs.0.response.line") == 10_003
-
-    expect ann.put(trace, capture, :text).status() == 200
-    kill()
-    start([])
-    expect ann.get("{trace}/report").int_at("totals.pairs") == 2
-  })
-}
-
-test "a trace's problems are downloaded as a sheet" with scenarios {
-  with_server(() => {
-    ann = sign_up("ann")
-    trace = "{investigate(ann)}/traces/site4.csv"
-    expect ann.put(trace, capture, :text).status() == 201
-
-    sheet = ann.get("{trace}/problems.csv")
-    expect sheet.header("content-type") == "text/csv; charset=utf-8"
-    expect sheet.header("content-disposition").contains("site4-problems.csv")
-    expect sheet.body
-      == "\u{feff}"
-        + "problem,transaction_id,line,timestamp,open_request_line,open_request_timestamp,"
-        + "late_for_line,late_for_timestamp,timeout_ms\r\n"
-        + "reused_id,17,5,2027-01-07T08:00:00.030Z,2,2027-01-07T08:00:00.000Z,,,\r\n"
-        + "orphan_response,99,7,2027-01-07T08:00:00.050Z,,,,,\r\n"
-  })
-}
-
-test "a report is worked out once for the whole team, until its trace changes" with scenarios {
-  (view, field) = each(("report", "pairs.0.latency_us"), ("latency", "all.max_us"))
-  with_server(() => {
-    (ann, bo) = (sign_up("ann"), sign_up("bo"))
-    path = investigate(ann)
-    trace = "{path}/traces/t"
-    expect ann.put("{path}/team/bo", "").status() == 204
-    expect ann.put(trace, one_pair("7", 1), :text).status() == 201
-
-    first = checkpoint()
-    expect ann.get("{trace}/{view}").int_at(field) == 1_000_000
-    expect first.was_logged("match trace")
-
-    wait(day)
-    expect ann.put("{path}/traces/other", capture, :text).status() == 201
-    later = checkpoint()
-    expect bo.get("{trace}/{view}").int_at(field) == 1_000_000
-    expect not later.was_logged("match trace")
-
-    expect bo.put(trace, one_pair("7", 2), :text).status() == 200
-    expect ann.get("{trace}/{view}").int_at(field) == 2_000_000
-
-    // What's still in the cache can't be reached without the trace, or from outside the team.
-    expect ann.delete("{path}/team/bo").status() == 204
-    expect bo.get("{trace}/{view}").status() == 404
-    expect ann.delete(trace).status() == 204
-    expect ann.get("{trace}/{view}").status() == 404
-  })
-}
-
-test "reports that are read while a trace is replaced leave nothing stale" with scenarios {
-  with_server(() => {
-    ann = sign_up("ann")
-    trace = "{investigate(ann)}/traces/t"
-    expect ann.put(trace, one_pair("7", 1), :text).status() == 201
-
-    // Two tasks replace the trace, and two read it.
-    _ = simulate(only: [], () => tasks.map_index(4, i => {
-      if i < 2 {
-        expect ann.put(trace, one_pair("7", i + 2), :text).status() == 200
-      } else {
-        expect ann.get("{trace}/latency").int_at("all.max_us") is 1_000_000 | 2_000_000 | 3_000_000
-      }
-    }))
-
-    expect ann.get(trace).body
-      == one_pair("7", ann.get("{trace}/latency").int_at("all.max_us") / 1_000_000)
-    for seconds in 1..=3 {
-      expect ann.put(trace, one_pair("7", seconds), :text).status() == 200
-      expect ann.get("{trace}/latency").int_at("all.max_us") == seconds * 1_000_000
-    }
-  })
-}
-
-// The response to line 2 was lost.
-const lost_response = ">7@0 >7@1000 <7@1010 >7@2000 <7@2010"
-
-fn team_with_lost_response() -> (TestClient, TestClient, Text) { team_with_trace(lost_response) }
-
-// Checks the report, figures and sheet of `lost_response`, under a timeout that's too long to
-// matter, or none.
-fn expect_spoiled(client: TestClient, trace: Str, timeout_ms: Int? = none, query: Str = "") {
-  report = client.get("{trace}/report{query}")
-  figures = client.get("{trace}/latency{query}")
-  cell = timeout_ms.map(ms => "{ms}")
-  expect outline(report) == [
-    "pair 2-4 1010000 ambiguous",
-    "pair 3-6 1010000 ambiguous",
-    "reused_id 3 open_request 2",
-    "reused_id 5 open_request 3",
-    "unanswered 5",
-  ]
-
-  expect [report, figures].all(reply => reply.json_at("timeout_ms") == (cell else "null"))
-  expect report.int_at("totals.timed_out") == 0 and figures.int_at("timed_out") == 0
-  expect figures.int_at("all.max_us") == 1_010_000
-  expect sheet_rows(client.get("{trace}/problems.csv{query}")) == [
-    "reused_id,7,3,2027-01-07T08:00:01.000Z,2,2027-01-07T08:00:00.000Z,,,{cell else ""}",
-    "reused_id,7,5,2027-01-07T08:00:02.000Z,3,2027-01-07T08:00:01.000Z,,,{cell else ""}",
-  ]
-}
-
-// The same under a timeout of 100 ms.
-fn expect_timed_out(client: TestClient, trace: Str, query: Str = "") {
-  report = client.get("{trace}/report{query}")
-  figures = client.get("{trace}/latency{query}")
-  expect outline(report) == ["pair 3-4 10000", "pair 5-6 10000", "timed_out 2"]
-  expect report.int_at("timeout_ms") == 100 and figures.int_at("timeout_ms") == 100
-  expect report.int_at("totals.timed_out") == 1 and figures.int_at("timed_out") == 1
-  expect figures.int_at("all.max_us") == 10_000
-  expect sheet_rows(client.get("{trace}/problems.csv{query}"))
-    == ["timed_out,7,2,2027-01-07T08:00:00.000Z,,,,,100"]
-}
-
-test "a timeout applies to the team's stored traces, until it's removed" with scenarios {
-  with_server(() => {
-    (ann, bo, path) = team_with_lost_response()
-    expect bo.get(path).json_at("timeout_ms") == "null"
-    expect_spoiled(bo, "{path}/traces/a")
-
-    expect set_timeout(ann, path, 100).status() == 204
-    expect_timed_out(bo, "{path}/traces/a")
-    power_loss()
-    start([])
-    expect bo.get(path).int_at("timeout_ms") == 100
-    expect_timed_out(bo, "{path}/traces/a")
-
-    elsewhere = "{investigate(ann)}/traces/a"
-    expect ann.put(elsewhere, trace_of(lost_response), :text).status() == 201
-    expect_spoiled(ann, elsewhere)
-
-    for _ in 0..2 { expect ann.delete("{path}/timeout").status() == 204 }
-    expect bo.get(path).json_at("timeout_ms") == "null"
-    expect_spoiled(bo, "{path}/traces/a")
-  })
-}
-
-test "a timeout applies to later uploads" with scenarios {
-  with_server(() => {
-    (ann, bo, path) = team_with_lost_response()
-    trace = "{path}/traces/a"
-    expect set_timeout(ann, path, 100).status() == 204
-
-    expect bo.put(trace, trace_of(">1@0 >2@0 <1@100 <2@100.001 <2@150"), :text).status() == 200
-    report = bo.get("{trace}/report")
-    expect outline(report)
-      == ["pair 2-4 100000", "timed_out 3", "orphan_response 5 late_for 3", "orphan_response 6"]
-    expect report.json_at("totals")
-      == `{"pairs":1,"orphan_responses":2,"reused_ids":0,"unanswered":0,`
-        + `"timed_out":1,"late_responses":1}`
-    expect sheet_rows(bo.get("{trace}/problems.csv"))[1]
-      == "orphan_response,2,5,2027-01-07T08:00:00.100001Z,,,3,2027-01-07T08:00:00.000Z,100"
-
-    expect bo.put(trace, trace_of(">5@0 >5@60 <5@130 >6@140 >6@150 >8@300"), :text).status() == 200
-    expect outline(bo.get("{trace}/report")) == [
-      "pair 3-4 70000 ambiguous",
-      "timed_out 2",
-      "reused_id 3 open_request 2",
-      "timed_out 5",
-      "reused_id 6 open_request 5",
-      "timed_out 6",
-      "unanswered 7",
-    ]
-
-    // This one's clock goes back.
-    expect bo.put(trace, trace_of(">1@500 >2@0 >3@150 <2@50 <1@400"), :text).status() == 200
-    expect outline(bo.get("{trace}/report"))
-      == ["pair 2-6 null", "timed_out 3", "timed_out 4", "orphan_response 5 late_for 3"]
-  })
-}
-
-test "anyone on the team may try another timeout, for one answer" with scenarios {
-  with_server(() => {
-    (ann, bo, path) = team_with_lost_response()
-    trace = "{path}/traces/a"
-    expect_timed_out(bo, trace, "?timeout_ms=100")
-    expect_spoiled(bo, trace)
-
-    expect set_timeout(ann, path, 100).status() == 204
-    expect_spoiled(bo, trace, none, "?timeout_ms=none")
-    for ms in [5_000, 86_400_000] { expect_spoiled(bo, trace, ms, "?page=1&timeout_ms={ms}") }
-    expect_timed_out(bo, trace)
-    expect bo.get(path).int_at("timeout_ms") == 100
-
-    cy = sign_up("cy")
-    for view in ["report", "latency", "problems.csv"] {
-      expect cy.get("{trace}/{view}?timeout_ms=100").status() == 404
-      for value in [
-        "0",
-        "soon",
-        "",
-        "-1",
-        "1.5",
-        "86400001",
-        "null",
-        "9".repeat(19),
-        "9".repeat(30),
-      ] {
-        expect bo.get("{trace}/{view}?timeout_ms={value}").status() == 400
-      }
-    }
-  })
-}
-
-test "only the lead sets or removes the timeout, which is from 1 ms to a day" with scenarios {
-  with_server(() => {
-    (ann, bo, path) = team_with_lost_response()
-    for ms in [1, 86_400_000, 100] {
-      expect set_timeout(ann, path, ms).status() == 204 and ann.get(path).int_at("timeout_ms") == ms
-    }
-
-    for (client, status) in [(bo, 403), (sign_up("cy"), 404)] {
-      for ms in [500, 0] { expect set_timeout(client, path, ms).status() == status }
-      expect client.delete("{path}/timeout").status() == status
-    }
-
-    for value in ["0", "-1", "86400001", "1.5", `"100"`, "null", "\{}", "true", "1e99"] {
-      expect ann.put("{path}/timeout", "\{\"timeout_ms\":{value}}").status() == 400
-    }
-
-    for body in ["\{}", "", "500", "null", `{"timeout_ms":500,"other":1}`] {
-      expect ann.put("{path}/timeout", body).status() == 400
-    }
-
-    expect ann.get(path).int_at("timeout_ms") == 100
-  })
-}
-
-test "reports that are read while the timeout changes leave nothing stale" with scenarios {
-  with_server(() => {
-    (ann, bo, path) = team_with_lost_response()
-    trace = "{path}/traces/a"
-
-    // Two tasks set the timeout, and two read the figures.
-    _ = simulate(only: [], () => tasks.map_index(4, i => {
-      if i < 2 {
-        expect set_timeout(ann, path, [100, 5_000][i]).status() == 204
-      } else {
-        figures = bo.get("{trace}/latency")
-        expect figures.int_at("all.max_us")
-          == if figures.json_at("timeout_ms") == "100" { 10_000 } else { 1_010_000 }
-      }
-    }))
-
-    expect bo.get("{trace}/latency").int_at("timeout_ms") == bo.get(path).int_at("timeout_ms")
-    expect set_timeout(ann, path, 100).status() == 204
-    expect_timed_out(bo, trace)
-    expect set_timeout(ann, path, 5_000).status() == 204
-    expect_spoiled(bo, trace, 5_000)
-    expect ann.delete("{path}/timeout").status() == 204
-    expect_spoiled(bo, trace)
-  })
+  sign_up, sign_up_with, stall, team_with_trace, upload_pair, with_server,
 }
 
 const one_second = "since=2027-01-07T08:00:01Z&until=2027-01-07T08:00:02Z"

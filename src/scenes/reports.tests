@@ -1,0 +1,124 @@
+// A whole trace's report, latency figures and sheet, and the cache that keeps them.
+import tasks
+import server/scenarios { checkpoint, day, kill, start, wait }
+import ./helpers { capture, investigate, one_pair, sign_up, with_server }
+
+test "a trace has a match report and latency figures" with scenarios {
+  with_server(() => {
+    ann = sign_up("ann")
+    trace = "{investigate(ann)}/traces/t"
+    expect ann.get("{trace}/report").status() == 404
+    expect ann.put(trace, capture, :text).status() == 201
+
+    report = ann.get("{trace}/report")
+    expect report.int_at("pairs.size") == 2 and report.int_at("problems.size") == 2
+    expect report.text_at("pairs.0.transaction_id") == "18"
+    expect report.int_at("pairs.0.latency_us") == 15_000
+    expect report.int_at("pairs.1.request.line") == 2
+      and report.int_at("pairs.1.response.line") == 6
+    expect report.text_at("problems.0.kind") == "reused_id"
+    expect report.text_at("problems.1.kind") == "orphan_response"
+    expect report.int_at("unanswered.0.request.line") == 5
+    expect ann.get("{trace}/report?page=2").status() == 404
+    expect ann.get("{trace}/report?page=0").status() == 400
+
+    figures = ann.get("{trace}/latency")
+    expect figures.int_at("all.mean_us") == 27_500
+      and figures.int_at("unambiguous.max_us") == 15_000
+  })
+}
+
+test "a long trace is matched across its batches, and can be replaced" with scenarios {
+  set_time_limit(2m)
+  with_server(() => {
+    ann = sign_up("ann")
+    trace = "{investigate(ann)}/traces/t"
+    var file = "timestamp,direction,transaction_id\n"
+    for id in 0..5_001 { file.add("2027-01-07T08:00:00Z,request,{id}\n") }
+    for id in reverse 0..5_001 { file.add("2027-01-07T08:00:01Z,response,{id}\n") }
+    expect ann.put(trace, file, :text).status() == 201
+
+    expect ann.get("{trace}/report").int_at("pairs.size") == 5_000
+    last = ann.get("{trace}/report?page=2")
+    expect last.int_at("pages") == 2 and last.int_at("totals.pairs") == 5_001
+    expect last.int_at("pairs.0.request.line") == 2
+      and last.int_at("pairs.0.response.line") == 10_003
+
+    expect ann.put(trace, capture, :text).status() == 200
+    kill()
+    start([])
+    expect ann.get("{trace}/report").int_at("totals.pairs") == 2
+  })
+}
+
+test "a trace's problems are downloaded as a sheet" with scenarios {
+  with_server(() => {
+    ann = sign_up("ann")
+    trace = "{investigate(ann)}/traces/site4.csv"
+    expect ann.put(trace, capture, :text).status() == 201
+
+    sheet = ann.get("{trace}/problems.csv")
+    expect sheet.header("content-type") == "text/csv; charset=utf-8"
+    expect sheet.header("content-disposition").contains("site4-problems.csv")
+    expect sheet.body
+      == "\u{feff}"
+        + "problem,transaction_id,line,timestamp,open_request_line,open_request_timestamp,"
+        + "late_for_line,late_for_timestamp,timeout_ms\r\n"
+        + "reused_id,17,5,2027-01-07T08:00:00.030Z,2,2027-01-07T08:00:00.000Z,,,\r\n"
+        + "orphan_response,99,7,2027-01-07T08:00:00.050Z,,,,,\r\n"
+  })
+}
+
+test "a report is worked out once for the whole team, until its trace changes" with scenarios {
+  (view, field) = each(("report", "pairs.0.latency_us"), ("latency", "all.max_us"))
+  with_server(() => {
+    (ann, bo) = (sign_up("ann"), sign_up("bo"))
+    path = investigate(ann)
+    trace = "{path}/traces/t"
+    expect ann.put("{path}/team/bo", "").status() == 204
+    expect ann.put(trace, one_pair("7", 1), :text).status() == 201
+
+    first = checkpoint()
+    expect ann.get("{trace}/{view}").int_at(field) == 1_000_000
+    expect first.was_logged("match trace")
+
+    wait(day)
+    expect ann.put("{path}/traces/other", capture, :text).status() == 201
+    later = checkpoint()
+    expect bo.get("{trace}/{view}").int_at(field) == 1_000_000
+    expect not later.was_logged("match trace")
+
+    expect bo.put(trace, one_pair("7", 2), :text).status() == 200
+    expect ann.get("{trace}/{view}").int_at(field) == 2_000_000
+
+    // What's still in the cache can't be reached without the trace, or from outside the team.
+    expect ann.delete("{path}/team/bo").status() == 204
+    expect bo.get("{trace}/{view}").status() == 404
+    expect ann.delete(trace).status() == 204
+    expect ann.get("{trace}/{view}").status() == 404
+  })
+}
+
+test "reports that are read while a trace is replaced leave nothing stale" with scenarios {
+  with_server(() => {
+    ann = sign_up("ann")
+    trace = "{investigate(ann)}/traces/t"
+    expect ann.put(trace, one_pair("7", 1), :text).status() == 201
+
+    // Two tasks replace the trace, and two read it.
+    _ = simulate(only: [], () => tasks.map_index(4, i => {
+      if i < 2 {
+        expect ann.put(trace, one_pair("7", i + 2), :text).status() == 200
+      } else {
+        expect ann.get("{trace}/latency").int_at("all.max_us") is 1_000_000 | 2_000_000 | 3_000_000
+      }
+    }))
+
+    expect ann.get(trace).body
+      == one_pair("7", ann.get("{trace}/latency").int_at("all.max_us") / 1_000_000)
+    for seconds in 1..=3 {
+      expect ann.put(trace, one_pair("7", seconds), :text).status() == 200
+      expect ann.get("{trace}/latency").int_at("all.max_us") == seconds * 1_000_000
+    }
+  })
+}

@@ -1,0 +1,186 @@
+// Saving a timeout, or trying one for a single answer.
+import tasks
+import server/scenarios { TestClient, power_loss, start }
+import ./helpers {
+  investigate, outline, set_timeout, sheet_rows, sign_up, team_with_trace, trace_of, with_server,
+}
+
+// The response to line 2 was lost.
+const lost_response = ">7@0 >7@1000 <7@1010 >7@2000 <7@2010"
+
+fn team_with_lost_response() -> (TestClient, TestClient, Text) { team_with_trace(lost_response) }
+
+// Checks the report, figures and sheet of `lost_response`, under a timeout that's too long to
+// matter, or none.
+fn expect_spoiled(client: TestClient, trace: Str, timeout_ms: Int? = none, query: Str = "") {
+  report = client.get("{trace}/report{query}")
+  figures = client.get("{trace}/latency{query}")
+  cell = timeout_ms.map(ms => "{ms}")
+  expect outline(report) == [
+    "pair 2-4 1010000 ambiguous",
+    "pair 3-6 1010000 ambiguous",
+    "reused_id 3 open_request 2",
+    "reused_id 5 open_request 3",
+    "unanswered 5",
+  ]
+
+  expect [report, figures].all(reply => reply.json_at("timeout_ms") == (cell else "null"))
+  expect report.int_at("totals.timed_out") == 0 and figures.int_at("timed_out") == 0
+  expect figures.int_at("all.max_us") == 1_010_000
+  expect sheet_rows(client.get("{trace}/problems.csv{query}")) == [
+    "reused_id,7,3,2027-01-07T08:00:01.000Z,2,2027-01-07T08:00:00.000Z,,,{cell else ""}",
+    "reused_id,7,5,2027-01-07T08:00:02.000Z,3,2027-01-07T08:00:01.000Z,,,{cell else ""}",
+  ]
+}
+
+// The same under a timeout of 100 ms.
+fn expect_timed_out(client: TestClient, trace: Str, query: Str = "") {
+  report = client.get("{trace}/report{query}")
+  figures = client.get("{trace}/latency{query}")
+  expect outline(report) == ["pair 3-4 10000", "pair 5-6 10000", "timed_out 2"]
+  expect report.int_at("timeout_ms") == 100 and figures.int_at("timeout_ms") == 100
+  expect report.int_at("totals.timed_out") == 1 and figures.int_at("timed_out") == 1
+  expect figures.int_at("all.max_us") == 10_000
+  expect sheet_rows(client.get("{trace}/problems.csv{query}"))
+    == ["timed_out,7,2,2027-01-07T08:00:00.000Z,,,,,100"]
+}
+
+test "a timeout applies to the team's stored traces, until it's removed" with scenarios {
+  with_server(() => {
+    (ann, bo, path) = team_with_lost_response()
+    expect bo.get(path).json_at("timeout_ms") == "null"
+    expect_spoiled(bo, "{path}/traces/a")
+
+    expect set_timeout(ann, path, 100).status() == 204
+    expect_timed_out(bo, "{path}/traces/a")
+    power_loss()
+    start([])
+    expect bo.get(path).int_at("timeout_ms") == 100
+    expect_timed_out(bo, "{path}/traces/a")
+
+    elsewhere = "{investigate(ann)}/traces/a"
+    expect ann.put(elsewhere, trace_of(lost_response), :text).status() == 201
+    expect_spoiled(ann, elsewhere)
+
+    for _ in 0..2 { expect ann.delete("{path}/timeout").status() == 204 }
+    expect bo.get(path).json_at("timeout_ms") == "null"
+    expect_spoiled(bo, "{path}/traces/a")
+  })
+}
+
+test "a timeout applies to later uploads" with scenarios {
+  with_server(() => {
+    (ann, bo, path) = team_with_lost_response()
+    trace = "{path}/traces/a"
+    expect set_timeout(ann, path, 100).status() == 204
+
+    expect bo.put(trace, trace_of(">1@0 >2@0 <1@100 <2@100.001 <2@150"), :text).status() == 200
+    report = bo.get("{trace}/report")
+    expect outline(report)
+      == ["pair 2-4 100000", "timed_out 3", "orphan_response 5 late_for 3", "orphan_response 6"]
+    expect report.json_at("totals")
+      == `{"pairs":1,"orphan_responses":2,"reused_ids":0,"unanswered":0,`
+        + `"timed_out":1,"late_responses":1}`
+    expect sheet_rows(bo.get("{trace}/problems.csv"))[1]
+      == "orphan_response,2,5,2027-01-07T08:00:00.100001Z,,,3,2027-01-07T08:00:00.000Z,100"
+
+    expect bo.put(trace, trace_of(">5@0 >5@60 <5@130 >6@140 >6@150 >8@300"), :text).status() == 200
+    expect outline(bo.get("{trace}/report")) == [
+      "pair 3-4 70000 ambiguous",
+      "timed_out 2",
+      "reused_id 3 open_request 2",
+      "timed_out 5",
+      "reused_id 6 open_request 5",
+      "timed_out 6",
+      "unanswered 7",
+    ]
+
+    // This one's clock goes back.
+    expect bo.put(trace, trace_of(">1@500 >2@0 >3@150 <2@50 <1@400"), :text).status() == 200
+    expect outline(bo.get("{trace}/report"))
+      == ["pair 2-6 null", "timed_out 3", "timed_out 4", "orphan_response 5 late_for 3"]
+  })
+}
+
+test "anyone on the team may try another timeout, for one answer" with scenarios {
+  with_server(() => {
+    (ann, bo, path) = team_with_lost_response()
+    trace = "{path}/traces/a"
+    expect_timed_out(bo, trace, "?timeout_ms=100")
+    expect_spoiled(bo, trace)
+
+    expect set_timeout(ann, path, 100).status() == 204
+    expect_spoiled(bo, trace, none, "?timeout_ms=none")
+    for ms in [5_000, 86_400_000] { expect_spoiled(bo, trace, ms, "?page=1&timeout_ms={ms}") }
+    expect_timed_out(bo, trace)
+    expect bo.get(path).int_at("timeout_ms") == 100
+
+    cy = sign_up("cy")
+    for view in ["report", "latency", "problems.csv"] {
+      expect cy.get("{trace}/{view}?timeout_ms=100").status() == 404
+      for value in [
+        "0",
+        "soon",
+        "",
+        "-1",
+        "1.5",
+        "86400001",
+        "null",
+        "9".repeat(19),
+        "9".repeat(30),
+      ] {
+        expect bo.get("{trace}/{view}?timeout_ms={value}").status() == 400
+      }
+    }
+  })
+}
+
+test "only the lead sets or removes the timeout, which is from 1 ms to a day" with scenarios {
+  with_server(() => {
+    (ann, bo, path) = team_with_lost_response()
+    for ms in [1, 86_400_000, 100] {
+      expect set_timeout(ann, path, ms).status() == 204 and ann.get(path).int_at("timeout_ms") == ms
+    }
+
+    for (client, status) in [(bo, 403), (sign_up("cy"), 404)] {
+      for ms in [500, 0] { expect set_timeout(client, path, ms).status() == status }
+      expect client.delete("{path}/timeout").status() == status
+    }
+
+    for value in ["0", "-1", "86400001", "1.5", `"100"`, "null", "\{}", "true", "1e99"] {
+      expect ann.put("{path}/timeout", "\{\"timeout_ms\":{value}}").status() == 400
+    }
+
+    for body in ["\{}", "", "500", "null", `{"timeout_ms":500,"other":1}`] {
+      expect ann.put("{path}/timeout", body).status() == 400
+    }
+
+    expect ann.get(path).int_at("timeout_ms") == 100
+  })
+}
+
+test "reports that are read while the timeout changes leave nothing stale" with scenarios {
+  with_server(() => {
+    (ann, bo, path) = team_with_lost_response()
+    trace = "{path}/traces/a"
+
+    // Two tasks set the timeout, and two read the figures.
+    _ = simulate(only: [], () => tasks.map_index(4, i => {
+      if i < 2 {
+        expect set_timeout(ann, path, [100, 5_000][i]).status() == 204
+      } else {
+        figures = bo.get("{trace}/latency")
+        expect figures.int_at("all.max_us")
+          == if figures.json_at("timeout_ms") == "100" { 10_000 } else { 1_010_000 }
+      }
+    }))
+
+    expect bo.get("{trace}/latency").int_at("timeout_ms") == bo.get(path).int_at("timeout_ms")
+    expect set_timeout(ann, path, 100).status() == 204
+    expect_timed_out(bo, trace)
+    expect set_timeout(ann, path, 5_000).status() == 204
+    expect_spoiled(bo, trace, 5_000)
+    expect ann.delete("{path}/timeout").status() == 204
+    expect_spoiled(bo, trace)
+  })
+}
