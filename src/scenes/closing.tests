@@ -2,8 +2,8 @@
 import tasks
 import server/scenarios { becomes_true, count_files_containing, day, kill, start, wait }
 import ./helpers {
-  capture, close_account, close_with, investigate, log_in, outline, sign_up, stall, trace_of,
-  with_server,
+  Team, capture, close_account, close_with, investigate, log_in, outline, sign_up, stall, team_of,
+  trace_of, with_server,
 }
 
 table Attempt | body: Str {
@@ -74,10 +74,10 @@ test "guesses at the password that closes an account are limited" with scenarios
 
 test "a lead can't close their account until they have no teammate" with scenarios {
   with_server(() => {
-    (ann, bo) = (sign_up("ann"), sign_up("bo"))
-    (alone, path) = (investigate(ann), investigate(ann))
-    expect ann.put("{path}/team/bo", "").status() == 204
-    expect bo.put("{path}/traces/h", trace_of(stall), :text).status() == 201
+    ann = sign_up("ann")
+    alone = investigate(ann)
+    Team { bo, path, trace, .. } = team_of(ann)
+    expect bo.put(trace, trace_of(stall), :text).status() == 201
 
     expect close_with(ann, "not her password").status() == 403
     refused = close_account(ann)
@@ -89,7 +89,7 @@ test "a lead can't close their account until they have no teammate" with scenari
     for _ in 0..2 {
       wait(1m)
       expect ann.get(alone).status() == 200
-      expect outline(bo.get("{path}/traces/h/report")) == ["pair 3-4 10000", "pair 2-5 1200000"]
+      expect outline(bo.get("{trace}/report")) == ["pair 3-4 10000", "pair 2-5 1200000"]
       kill()
       start([])
     }
@@ -102,14 +102,12 @@ test "a lead can't close their account until they have no teammate" with scenari
 
 test "a teammate may close their account, and then their lead may at once" with scenarios {
   with_server(() => {
-    (ann, bo) = (sign_up("ann"), sign_up("bo"))
-    path = investigate(ann)
-    expect ann.put("{path}/team/bo", "").status() == 204
-    expect bo.put("{path}/traces/t", capture, :text).status() == 201
+    Team { ann, bo, trace, .. } = team_of(sign_up("ann"))
+    expect bo.put(trace, capture, :text).status() == 201
 
     simulate(only: [], () => {
       expect close_account(bo).status() == 204
-      expect ann.get("{path}/traces/t").body == capture
+      expect ann.get(trace).body == capture
       expect close_account(ann).status() == 204
     })
 

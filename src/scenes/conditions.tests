@@ -2,8 +2,8 @@
 import tasks
 import server/scenarios { Reply, TestClient, count_files_containing, kill, power_loss, start }
 import ./helpers {
-  capture, incident, investigate, one_pair, outline, sign_up, stall, team_with_trace, trace_of,
-  with_server,
+  Team, capture, incident, investigate, one_pair, outline, sign_up, stall, team_with_trace,
+  trace_of, with_server,
 }
 
 fn put_if(client: TestClient, condition: (Str, Str), trace: Str, file: Str) -> Reply {
@@ -23,7 +23,7 @@ fn listed_tag(client: TestClient, path: Str, name: Str) -> Text {
 test "an upload's answer and the list show a trace's tag, which is ready for If-Match"
     with scenarios {
   with_server(() => {
-    (ann, bo, path) = team_with_trace(incident)
+    Team { ann, bo, path, .. } = team_with_trace(incident)
     trace = "{path}/traces/t"
     created = ann.put(trace, capture, :text)
     first = created.header("etag")
@@ -50,8 +50,8 @@ test "an upload's answer and the list show a trace's tag, which is ready for If-
 
 test "an outsider gets no list and no download, whichever tag they send" with scenarios {
   with_server(() => {
-    (ann, _, path) = team_with_trace(incident)
-    (cy, trace) = (sign_up("cy"), "{path}/traces/a")
+    Team { ann, path, trace, .. } = team_with_trace(incident)
+    cy = sign_up("cy")
     tags = [listed_tag(ann, path, "a"), ann.get(trace).header("etag")]
     for url in ["{path}/traces", trace] {
       expect cy.get(url).status() == 404
@@ -64,7 +64,7 @@ test "an outsider gets no list and no download, whichever tag they send" with sc
 
 test "an upload obeys If-Match and If-None-Match" with scenarios {
   with_server(() => {
-    (ann, bo, path) = team_with_trace(incident)
+    Team { ann, bo, path, .. } = team_with_trace(incident)
     (trace, unused) = ("{path}/traces/t", "{path}/traces/unused")
     (first, second) = (trace_of(stall), trace_of(">1@799 >2@800 >2@900 >3@1200 <3@1210"))
     created = put_if(ann, ("if-none-match", "*"), trace, first)
@@ -102,8 +102,7 @@ test "an upload obeys If-Match and If-None-Match" with scenarios {
 
 test "a condition that can't be read gets 412, as does a false one with a bad file" with scenarios {
   with_server(() => {
-    (ann, _, path) = team_with_trace(incident)
-    trace = "{path}/traces/a"
+    Team { ann, path, trace, .. } = team_with_trace(incident)
     unquoted = listed_tag(ann, path, "a").trim_chars(`"`)
     for header in ["if-match", "if-none-match"] {
       // A test client leaves out an empty header, so test/run.stet sends that.
@@ -130,7 +129,7 @@ test "an upload with just a date for a condition is stored" with scenarios {
 test "of two uploads at once with the same condition, just one is stored" with scenarios {
   is_new = each(false, true)
   with_server(() => {
-    (ann, bo, path) = team_with_trace(incident)
+    Team { ann, bo, path, .. } = team_with_trace(incident)
     trace = "{path}/traces/{if is_new { "new" } else { "a" }}"
     (header, value): (Text, Text) = if is_new {
       ("if-none-match", "*")
@@ -178,7 +177,7 @@ fn Condition.matches(self, exists: Bool, is_weak: Bool) -> Bool {
 test "an upload is stored exactly when its conditions are true" (edits: Edits) with scenarios {
   set_time_limit(2m)
   with_server(() => {
-    (ann, _, path) = team_with_trace(incident)
+    Team { ann, path, .. } = team_with_trace(incident)
     (trace, another) = ("{path}/traces/t", listed_tag(ann, path, "a"))
     var stored: Text? = none, current = `"none yet"`, stale = `"none before"`
     for i, step in edits {

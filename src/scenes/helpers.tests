@@ -30,13 +30,21 @@ pub fn investigate(lead: TestClient) -> Text {
   "/investigations/{reply.text_at("id")}"
 }
 
-// Ann leads an investigation with Bo, and its trace "a" is `script`. Returns its path last.
-pub fn team_with_trace(script: Str) -> (TestClient, TestClient, Text) {
-  (ann, bo) = (sign_up("ann"), sign_up("bo"))
-  path = investigate(ann)
+// Ann leads the investigation at `path`, and Bo is her teammate. `trace` is the path of the trace
+// "a" in it, whether or not that's been uploaded.
+pub data Team { ann: TestClient, bo: TestClient, path: Text, trace: Text }
+
+// Signs Bo up, and has Ann start an investigation with him.
+pub fn team_of(ann: TestClient) -> Team {
+  (bo, path) = (sign_up("bo"), investigate(ann))
   expect ann.put("{path}/team/bo", "").status() == 204
-  expect ann.put("{path}/traces/a", trace_of(script), :text).status() == 201
-  (ann, bo, path)
+  Team { ann, bo, path, trace: "{path}/traces/a" }
+}
+
+pub fn team_with_trace(script: Str) -> Team {
+  team = team_of(sign_up("ann"))
+  expect team.ann.put(team.trace, trace_of(script), :text).status() == 201
+  team
 }
 
 pub fn set_timeout(client: TestClient, path: Str, ms: Int) -> Reply {

@@ -1,7 +1,7 @@
 // Starting and listing investigations, and managing their teams.
 import json
 import server/scenarios { anonymous, kill, start }
-import ./helpers { capture, investigate, sign_up, with_server }
+import ./helpers { Team, capture, investigate, sign_up, team_of, with_server }
 
 test "an investigation is started once for each idempotency key, even across a crash"
     with scenarios {
@@ -55,9 +55,8 @@ test "a lead adds and removes teammates, who see the investigation meanwhile" wi
 
 test "a teammate may leave, but only the lead manages the investigation" with scenarios {
   with_server(() => {
-    (ann, bo, _) = (sign_up("ann"), sign_up("bo"), sign_up("cy"))
-    path = investigate(ann)
-    expect ann.put("{path}/team/bo", "").status() == 204
+    Team { ann, bo, path, .. } = team_of(sign_up("ann"))
+    _ = sign_up("cy")
 
     expect bo.put("{path}/team/cy", "").status() == 403
     expect bo.delete("{path}/team/ann").status() == 403

@@ -1,7 +1,7 @@
 // A whole trace's report, latency figures and sheet, and the cache that keeps them.
 import tasks
 import server/scenarios { checkpoint, day, kill, start, wait }
-import ./helpers { capture, investigate, one_pair, sign_up, with_server }
+import ./helpers { Team, capture, investigate, one_pair, sign_up, team_of, with_server }
 
 test "a trace has a match report and latency figures" with scenarios {
   with_server(() => {
@@ -72,10 +72,7 @@ test "a trace's problems are downloaded as a sheet" with scenarios {
 test "a report is worked out once for the whole team, until its trace changes" with scenarios {
   (view, field) = each(("report", "pairs.0.latency_us"), ("latency", "all.max_us"))
   with_server(() => {
-    (ann, bo) = (sign_up("ann"), sign_up("bo"))
-    path = investigate(ann)
-    trace = "{path}/traces/t"
-    expect ann.put("{path}/team/bo", "").status() == 204
+    Team { ann, bo, path, trace } = team_of(sign_up("ann"))
     expect ann.put(trace, one_pair("7", 1), :text).status() == 201
 
     first = checkpoint()

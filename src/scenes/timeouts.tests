@@ -2,13 +2,12 @@
 import tasks
 import server/scenarios { TestClient, power_loss, start }
 import ./helpers {
-  investigate, outline, set_timeout, sheet_rows, sign_up, team_with_trace, trace_of, with_server,
+  Team, investigate, outline, set_timeout, sheet_rows, sign_up, team_with_trace, trace_of,
+  with_server,
 }
 
 // The response to line 2 was lost.
 const lost_response = ">7@0 >7@1000 <7@1010 >7@2000 <7@2010"
-
-fn team_with_lost_response() -> (TestClient, TestClient, Text) { team_with_trace(lost_response) }
 
 // Checks the report, figures and sheet of `lost_response`, under a timeout that's too long to
 // matter, or none.
@@ -47,16 +46,16 @@ fn expect_timed_out(client: TestClient, trace: Str, query: Str = "") {
 
 test "a timeout applies to the team's stored traces, until it's removed" with scenarios {
   with_server(() => {
-    (ann, bo, path) = team_with_lost_response()
+    Team { ann, bo, path, trace } = team_with_trace(lost_response)
     expect bo.get(path).json_at("timeout_ms") == "null"
-    expect_spoiled(bo, "{path}/traces/a")
+    expect_spoiled(bo, trace)
 
     expect set_timeout(ann, path, 100).status() == 204
-    expect_timed_out(bo, "{path}/traces/a")
+    expect_timed_out(bo, trace)
     power_loss()
     start([])
     expect bo.get(path).int_at("timeout_ms") == 100
-    expect_timed_out(bo, "{path}/traces/a")
+    expect_timed_out(bo, trace)
 
     elsewhere = "{investigate(ann)}/traces/a"
     expect ann.put(elsewhere, trace_of(lost_response), :text).status() == 201
@@ -64,14 +63,13 @@ test "a timeout applies to the team's stored traces, until it's removed" with sc
 
     for _ in 0..2 { expect ann.delete("{path}/timeout").status() == 204 }
     expect bo.get(path).json_at("timeout_ms") == "null"
-    expect_spoiled(bo, "{path}/traces/a")
+    expect_spoiled(bo, trace)
   })
 }
 
 test "a timeout applies to later uploads" with scenarios {
   with_server(() => {
-    (ann, bo, path) = team_with_lost_response()
-    trace = "{path}/traces/a"
+    Team { ann, bo, path, trace } = team_with_trace(lost_response)
     expect set_timeout(ann, path, 100).status() == 204
 
     expect bo.put(trace, trace_of(">1@0 >2@0 <1@100 <2@100.001 <2@150"), :text).status() == 200
@@ -104,8 +102,7 @@ test "a timeout applies to later uploads" with scenarios {
 
 test "anyone on the team may try another timeout, for one answer" with scenarios {
   with_server(() => {
-    (ann, bo, path) = team_with_lost_response()
-    trace = "{path}/traces/a"
+    Team { ann, bo, path, trace } = team_with_trace(lost_response)
     expect_timed_out(bo, trace, "?timeout_ms=100")
     expect_spoiled(bo, trace)
 
@@ -137,7 +134,7 @@ test "anyone on the team may try another timeout, for one answer" with scenarios
 
 test "only the lead sets or removes the timeout, which is from 1 ms to a day" with scenarios {
   with_server(() => {
-    (ann, bo, path) = team_with_lost_response()
+    Team { ann, bo, path, .. } = team_with_trace(lost_response)
     for ms in [1, 86_400_000, 100] {
       expect set_timeout(ann, path, ms).status() == 204 and ann.get(path).int_at("timeout_ms") == ms
     }
@@ -161,8 +158,7 @@ test "only the lead sets or removes the timeout, which is from 1 ms to a day" wi
 
 test "reports that are read while the timeout changes leave nothing stale" with scenarios {
   with_server(() => {
-    (ann, bo, path) = team_with_lost_response()
-    trace = "{path}/traces/a"
+    Team { ann, bo, path, trace } = team_with_trace(lost_response)
 
     // Two tasks set the timeout, and two read the figures.
     _ = simulate(only: [], () => tasks.map_index(4, i => {

@@ -2,7 +2,7 @@
 import tasks
 import server/scenarios { TestClient, checkpoint }
 import ./helpers {
-  incident, one_pair, outline, set_timeout, sheet_rows, sign_up, stall, team_with_trace,
+  Team, incident, one_pair, outline, set_timeout, sheet_rows, sign_up, stall, team_with_trace,
   with_server,
 }
 
@@ -44,8 +44,7 @@ fn expect_one_second_timed_out(client: TestClient, trace: Str, query: Str) {
 
 test "anyone on the team may narrow one answer to a window, or to one end of it" with scenarios {
   with_server(() => {
-    (_, bo, path) = team_with_trace(incident)
-    trace = "{path}/traces/a"
+    Team { bo, trace, .. } = team_with_trace(incident)
     expect_one_second(bo, trace)
 
     late = bo.get("{trace}/report?since=2027-01-07T08:00:02Z")
@@ -63,9 +62,9 @@ test "anyone on the team may narrow one answer to a window, or to one end of it"
 
 test "a window that takes in the whole trace changes only `since` and `until`" with scenarios {
   with_server(() => {
-    (_, bo, path) = team_with_trace(incident)
+    Team { bo, trace, .. } = team_with_trace(incident)
     for view in views {
-      url = "{path}/traces/a/{view}"
+      url = "{trace}/{view}"
       narrowed = bo.get("{url}?since=2027-01-07T08:00:00Z&until=2027-01-07T08:00:03Z")
       expect narrowed.status() == 200
       expect narrowed.body == bo.get(url).body.replace(
@@ -78,8 +77,7 @@ test "a window that takes in the whole trace changes only `since` and `until`" w
 
 test "a window works with a timeout that's tried or saved" with scenarios {
   with_server(() => {
-    (ann, bo, path) = team_with_trace(incident)
-    trace = "{path}/traces/a"
+    Team { ann, bo, path, trace } = team_with_trace(incident)
     expect_one_second_timed_out(bo, trace, "{one_second}&timeout_ms=200")
     expect set_timeout(ann, path, 200).status() == 204
     expect_one_second_timed_out(bo, trace, one_second)
@@ -91,8 +89,7 @@ test "a window works with a timeout that's tried or saved" with scenarios {
 
 test "a window's times are read as a trace's are, to the microsecond" with scenarios {
   with_server(() => {
-    (_, bo, path) = team_with_trace(incident)
-    trace = "{path}/traces/a"
+    Team { bo, trace, .. } = team_with_trace(incident)
     for since in [
       "2027-01-07T09:00:01%2B01:00",
       "2027-01-07%2008:00:01z",
@@ -119,8 +116,8 @@ test "a window's times are read as a trace's are, to the microsecond" with scena
 
 test "a window with nothing in it gives one empty page, no figures and no rows" with scenarios {
   with_server(() => {
-    (_, bo, path) = team_with_trace(incident)
-    (trace, query) = ("{path}/traces/a", "since=2027-01-07T08:00:03Z")
+    Team { bo, trace, .. } = team_with_trace(incident)
+    query = "since=2027-01-07T08:00:03Z"
     report = bo.get("{trace}/report?{query}")
     expect outline(report).is_empty() and report.int_at("pages") == 1
     expect report.json_at("totals")
@@ -137,10 +134,10 @@ test "a window with nothing in it gives one empty page, no figures and no rows" 
 
 test "a bad window is refused, and so is an outsider with a good one" with scenarios {
   with_server(() => {
-    (_, bo, path) = team_with_trace(incident)
+    Team { bo, trace, .. } = team_with_trace(incident)
     cy = sign_up("cy")
     for view in views {
-      url = "{path}/traces/a/{view}"
+      url = "{trace}/{view}"
       expect bo.get("{url}?{one_second}").status() == 200
       expect cy.get("{url}?{one_second}").status() == 404
       for query in [
@@ -169,16 +166,14 @@ test "a bad window is refused, and so is an outsider with a good one" with scena
 
 test "a window goes by each message's own time, even if the clock goes back" with scenarios {
   with_server(() => {
-    (_, bo, path) = team_with_trace(">1@1000 <1@1010 >2@0 <2@30 >3@1200 <3@1220")
-    expect outline(bo.get("{path}/traces/a/report?{one_second}"))
-      == ["pair 2-3 10000", "pair 6-7 20000"]
+    Team { bo, trace, .. } = team_with_trace(">1@1000 <1@1010 >2@0 <2@30 >3@1200 <3@1220")
+    expect outline(bo.get("{trace}/report?{one_second}")) == ["pair 2-3 10000", "pair 6-7 20000"]
   })
 }
 
 test "a window's edges make no orphan, and leave no request unanswered" with scenarios {
   with_server(() => {
-    (_, bo, path) = team_with_trace(">1@0 >2@900 <2@1100 >3@1900 <3@2300 <1@3000")
-    trace = "{path}/traces/a"
+    Team { bo, trace, .. } = team_with_trace(">1@0 >2@900 <2@1100 >3@1900 <3@2300 <1@3000")
     expect outline(bo.get("{trace}/report?{one_second}"))
       == ["pair 3-4 200000", "pair 5-6 400000", "pair 2-7 3000000"]
     expect bo.get("{trace}/latency?{one_second}").int_at("all.mean_us") == 1_200_000
@@ -188,8 +183,7 @@ test "a window's edges make no orphan, and leave no request unanswered" with sce
 
 test "a window shows a call that waited through all of it" with scenarios {
   with_server(() => {
-    (_, bo, path) = team_with_trace(stall)
-    trace = "{path}/traces/a"
+    Team { bo, trace, .. } = team_with_trace(stall)
     report = bo.get("{trace}/report?{one_second}")
     expect outline(report) == ["pair 3-4 10000", "pair 2-5 1200000"]
     expect report.int_at("totals.pairs") == 2
@@ -207,17 +201,16 @@ test "a window shows a call that waited through all of it" with scenarios {
 test "a window leaves out calls on one side of it, backward ones and earlier unanswered ones"
     with scenarios {
   with_server(() => {
-    (_, bo, path) =
+    Team { bo, trace, .. } =
       team_with_trace(">1@0 >2@500 <1@999 <2@2000 >3@2000 <3@2010 >4@2500 <4@400 >5@600")
-    expect outline(bo.get("{path}/traces/a/report?{one_second}")) == ["pair 3-5 1500000"]
-    expect bo.get("{path}/traces/a/latency?{one_second}").int_at("pairs_without_latency") == 0
+    expect outline(bo.get("{trace}/report?{one_second}")) == ["pair 3-5 1500000"]
+    expect bo.get("{trace}/latency?{one_second}").int_at("pairs_without_latency") == 0
   })
 }
 
 test "a window shows a request whose time ran out in it" with scenarios {
   with_server(() => {
-    (ann, bo, path) = team_with_trace(">1@799 >2@800 >2@900 >3@1200 <3@1210")
-    trace = "{path}/traces/a"
+    Team { ann, bo, path, trace } = team_with_trace(">1@799 >2@800 >2@900 >3@1200 <3@1210")
     for (query, is_saved) in [
       ("{one_second}&timeout_ms=200", false),
       ("since=2027-01-07T08:00:01Z&timeout_ms=200", false),
@@ -240,8 +233,8 @@ test "a window shows a request whose time ran out in it" with scenarios {
 test "a window shows a request whose time ran out at its end, but not the late response"
     with scenarios {
   with_server(() => {
-    (_, bo, path) = team_with_trace(stall)
-    report = bo.get("{path}/traces/a/report?{one_second}&timeout_ms=1100")
+    Team { bo, trace, .. } = team_with_trace(stall)
+    report = bo.get("{trace}/report?{one_second}&timeout_ms=1100")
     expect outline(report) == ["pair 3-4 10000", "timed_out 2"]
     expect ["orphan_responses", "late_responses"].all(it => report.int_at("totals.{it}") == 0)
   })
@@ -250,8 +243,8 @@ test "a window shows a request whose time ran out at its end, but not the late r
 test "a window's pages have just its own entries" with scenarios {
   set_time_limit(2m)
   with_server(() => {
-    (_, bo, path) = team_with_trace(List.filled_by(12_000, ms => "<1@{ms}").join(" "))
-    (trace, query) = ("{path}/traces/a", "since=2027-01-07T08:00:01Z&until=2027-01-07T08:00:07Z")
+    Team { bo, trace, .. } = team_with_trace(List.filled_by(12_000, ms => "<1@{ms}").join(" "))
+    query = "since=2027-01-07T08:00:01Z&until=2027-01-07T08:00:07Z"
     first = bo.get("{trace}/report?{query}")
     expect first.int_at("totals.orphan_responses") == 6_000 and first.int_at("pages") == 2
     expect first.int_at("problems.0.message.line") == 1_002
@@ -265,7 +258,7 @@ test "a window's pages have just its own entries" with scenarios {
 
 test "teammates who ask for different windows at once each get their own" with scenarios {
   with_server(() => {
-    (ann, bo, path) = team_with_trace(incident)
+    Team { ann, bo, trace, .. } = team_with_trace(incident)
     asked: List<(Text, Int)> = [
       ("", 4),
       (one_second, 2),
@@ -275,14 +268,14 @@ test "teammates who ask for different windows at once each get their own" with s
 
     _ = simulate(only: [], () => tasks.map_index(asked.size, i => {
       (client, (query, pairs)) = (if i < 2 { ann } else { bo }, asked[i])
-      expect client.get("{path}/traces/a/latency?{query}").int_at("all.pairs") == pairs
+      expect client.get("{trace}/latency?{query}").int_at("all.pairs") == pairs
     }))
 
     // Each is now in the cache, until the trace is replaced.
     later = checkpoint()
-    expect bo.get("{path}/traces/a/latency?{one_second}").int_at("all.pairs") == 2
+    expect bo.get("{trace}/latency?{one_second}").int_at("all.pairs") == 2
     expect not later.was_logged("match trace")
-    expect ann.put("{path}/traces/a", one_pair("7", 1), :text).status() == 200
-    expect bo.get("{path}/traces/a/latency?{one_second}").int_at("all.pairs") == 1
+    expect ann.put(trace, one_pair("7", 1), :text).status() == 200
+    expect bo.get("{trace}/latency?{one_second}").int_at("all.pairs") == 1
   })
 }
