@@ -6,8 +6,8 @@ import server/request_search
 import server/scenarios { anonymous }
 import server/two_worlds
 import ./scenes/helpers {
-  capture, close_with, investigate, log_in, one_pair, sign_up, sign_up_with, upload_pair,
-  with_server,
+  capture, close_with, investigate, log_in, one_pair, password_of, sign_up, sign_up_with,
+  upload_pair, with_server,
 }
 
 // This runs many times, each with a different fault inside `simulate`: a crash, a power loss, a
@@ -87,7 +87,7 @@ fn set_up_team(name: Str) -> Customer {
   second_session = log_in(name)
 
   // This one has the lead's password, so that the search can send their closing as the lead's.
-  closer = sign_up_with("{name}_closer", "{name} password")
+  closer = sign_up_with("{name}_closer", password_of(name))
   path = investigate(lead)
   for member in [teammate, spare, closer] {
     expect lead.put("{path}/team/{member.name}", "").status() == 204
@@ -95,7 +95,7 @@ fn set_up_team(name: Str) -> Customer {
 
   expect teammate.put("{path}/traces/{name}.csv", capture.replace("99", name), :text).status()
     == 201
-  expect close_with(closer, "{name} password").status() == 204
+  expect close_with(closer, password_of(name)).status() == 204
 
   Customer {
     people: [lead, teammate],

@@ -1,7 +1,6 @@
 // Signing up, and logging in and out.
-import json
 import server/scenarios { anonymous, as_user }
-import ./helpers { investigate, sign_up, with_server }
+import ./helpers { investigate, send_login, sign_up, with_server }
 
 type NamePart = word | capitals | accent | domain | at | space | slash | percent | dot
 type NameParts = List<NamePart> where it.size <= 4
@@ -18,13 +17,20 @@ table spelling(part: NamePart) -> Str {
   :dot      => "."
 }
 
+test "a login may be sent as a form" with scenarios {
+  with_server(() => {
+    path = investigate(sign_up("ann"))
+    reply = anonymous().post("/login", "name=ann&password=ann+password", :form)
+    expect as_user("ann").with_login(reply).get(path).status() == 200
+  })
+}
+
 test "a name that looks like an email address is refused, since no lead could add it"
     with scenarios {
   with_server(() => {
-    login = `{"name":"bo@example.com","password":"a long password"}`
-    refused = anonymous().post("/join", login)
+    refused = send_login("/join", "bo@example.com", "a long password")
     expect refused.status() == 400 and refused.text_at("error") == "bad_name"
-    expect anonymous().post("/login", login).status() == 401
+    expect send_login("/login", "bo@example.com", "a long password").status() == 401
   })
 }
 
@@ -32,8 +38,7 @@ test "whoever can sign up can be added to a team, and taken off it" (parts: Name
     with scenarios {
   name = parts.map(part => spelling(part)).join("")
   with_server(() => {
-    login = json.object().put("name", name).put("password", "a long password").finish()
-    joined = anonymous().post("/join", login)
+    joined = send_login("/join", name, "a long password")
     if parts.all(part => part is :word | :capitals | :accent) and not parts.is_empty() {
       expect joined.status() == 200
     } else if joined.status() == 400 {

@@ -5,23 +5,28 @@ import ../main
 
 pub fn with_server(scenario: fn()) { scenarios.run(main.main, scenario) }
 
-pub fn sign_up_with(name: Str, password: Str) -> TestClient {
-  login = json.object().put("name", name).put("password", password).finish()
-  as_user(name).with_login(anonymous().post("/join", login))
+// `route` is /join or /login.
+pub fn send_login(route: Str, name: Str, password: Str) -> Reply {
+  anonymous().post(route, json.object().put("name", name).put("password", password).finish())
 }
 
-pub fn sign_up(name: Str) -> TestClient { sign_up_with(name, "{name} password") }
+pub fn password_of(name: Str) -> Text { "{name} password" }
+
+pub fn sign_up_with(name: Str, password: Str) -> TestClient {
+  as_user(name).with_login(send_login("/join", name, password))
+}
+
+pub fn sign_up(name: Str) -> TestClient { sign_up_with(name, password_of(name)) }
 
 pub fn log_in(name: Str) -> TestClient {
-  as_user(name)
-    .with_login(anonymous().post("/login", "name={name}&password={name}+password", :form))
+  as_user(name).with_login(send_login("/login", name, password_of(name)))
 }
 
 pub fn close_with(client: TestClient, password: Str) -> Reply {
   client.call("DELETE", "/me", json.object().put("password", password).finish())
 }
 
-pub fn close_account(client: TestClient) -> Reply { close_with(client, "{client.name} password") }
+pub fn close_account(client: TestClient) -> Reply { close_with(client, password_of(client.name)) }
 
 // Starts an investigation, and returns its path.
 pub fn investigate(lead: TestClient) -> Text {
