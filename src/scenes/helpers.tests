@@ -127,3 +127,45 @@ pub fn outline(report: Reply) -> List<Text> {
 }
 
 pub fn sheet_rows(sheet: Reply) -> List<Text> { sheet.body.lines()[1..].map(line => "{line}") }
+
+// What a trace's report, figures and sheet should say. `entries` is the report's outline, and each
+// of its pairs has a latency.
+pub data Findings {
+  timeout_ms: Int? = none,
+  since: Text? = none,
+  until: Text? = none,
+  entries: List<Text>,
+  min_mean_max_us: List<Int>,
+  rows: List<Text>,
+}
+
+fn Findings.count(self, word: Str) -> Int { @entries.count(entry => entry.contains(word)) }
+
+// Asks for all three answers with the same query, and checks them.
+pub fn expect_findings(client: TestClient, trace: Str, expected: Findings, query: Str = "") {
+  suffix = if query.is_empty() { "" } else { "?{query}" }
+  report = client.get("{trace}/report{suffix}")
+  figures = client.get("{trace}/latency{suffix}")
+  for reply in [report, figures] {
+    expect reply.json_at("timeout_ms") == json.encode(expected.timeout_ms)
+    expect reply.json_at("since") == json.encode(expected.since)
+    expect reply.json_at("until") == json.encode(expected.until)
+  }
+
+  expect outline(report) == expected.entries
+  expect report.json_at("totals")
+    == json.object()
+      .put("pairs", expected.count("pair"))
+      .put("orphan_responses", expected.count("orphan_response"))
+      .put("reused_ids", expected.count("reused_id"))
+      .put("unanswered", expected.count("unanswered"))
+      .put("timed_out", expected.count("timed_out"))
+      .put("late_responses", expected.count("late_for"))
+      .finish()
+
+  expect figures.int_at("all.pairs") == expected.count("pair")
+  expect figures.int_at("timed_out") == expected.count("timed_out")
+  expect ["min_us", "mean_us", "max_us"].map(field => figures.int_at("all.{field}"))
+    == expected.min_mean_max_us
+  expect sheet_rows(client.get("{trace}/problems.csv{suffix}")) == expected.rows
+}

@@ -1,69 +1,62 @@
 // Saving a timeout, or trying one for a single answer.
 import tasks
-import server/scenarios { TestClient, power_loss, start }
+import server/scenarios { power_loss, start }
 import ./helpers {
-  Team, investigate, outline, set_timeout, sheet_rows, sign_up, team_with_trace, trace_of,
-  with_server,
+  Findings, Team, expect_findings, investigate, outline, set_timeout, sheet_rows, sign_up,
+  team_with_trace, trace_of, with_server,
 }
 
 // The response to line 2 was lost.
 const lost_response = ">7@0 >7@1000 <7@1010 >7@2000 <7@2010"
 
-// Checks the report, figures and sheet of `lost_response`, under a timeout that's too long to
-// matter, or none.
-fn expect_spoiled(client: TestClient, trace: Str, timeout_ms: Int? = none, query: Str = "") {
-  report = client.get("{trace}/report{query}")
-  figures = client.get("{trace}/latency{query}")
-  cell = timeout_ms.map(ms => "{ms}")
-  expect outline(report) == [
-    "pair 2-4 1010000 ambiguous",
-    "pair 3-6 1010000 ambiguous",
-    "reused_id 3 open_request 2",
-    "reused_id 5 open_request 3",
-    "unanswered 5",
-  ]
-
-  expect [report, figures].all(reply => reply.json_at("timeout_ms") == (cell else "null"))
-  expect report.int_at("totals.timed_out") == 0 and figures.int_at("timed_out") == 0
-  expect figures.int_at("all.max_us") == 1_010_000
-  expect sheet_rows(client.get("{trace}/problems.csv{query}")) == [
-    "reused_id,7,3,2027-01-07T08:00:01.000Z,2,2027-01-07T08:00:00.000Z,,,{cell else ""}",
-    "reused_id,7,5,2027-01-07T08:00:02.000Z,3,2027-01-07T08:00:01.000Z,,,{cell else ""}",
-  ]
+// What's found in `lost_response` under a timeout that's too long to matter, or none.
+fn spoiled(timeout_ms: Int? = none) -> Findings {
+  cell = timeout_ms.map(ms => "{ms}") else ""
+  Findings {
+    timeout_ms,
+    entries: [
+      "pair 2-4 1010000 ambiguous",
+      "pair 3-6 1010000 ambiguous",
+      "reused_id 3 open_request 2",
+      "reused_id 5 open_request 3",
+      "unanswered 5",
+    ],
+    min_mean_max_us: [1_010_000, 1_010_000, 1_010_000],
+    rows: [
+      "reused_id,7,3,2027-01-07T08:00:01.000Z,2,2027-01-07T08:00:00.000Z,,,{cell}",
+      "reused_id,7,5,2027-01-07T08:00:02.000Z,3,2027-01-07T08:00:01.000Z,,,{cell}",
+    ],
+  }
 }
 
-// The same under a timeout of 100 ms.
-fn expect_timed_out(client: TestClient, trace: Str, query: Str = "") {
-  report = client.get("{trace}/report{query}")
-  figures = client.get("{trace}/latency{query}")
-  expect outline(report) == ["pair 3-4 10000", "pair 5-6 10000", "timed_out 2"]
-  expect report.int_at("timeout_ms") == 100 and figures.int_at("timeout_ms") == 100
-  expect report.int_at("totals.timed_out") == 1 and figures.int_at("timed_out") == 1
-  expect figures.int_at("all.max_us") == 10_000
-  expect sheet_rows(client.get("{trace}/problems.csv{query}"))
-    == ["timed_out,7,2,2027-01-07T08:00:00.000Z,,,,,100"]
+// What's found in it under a timeout of 100 ms.
+const timed_out = Findings {
+  timeout_ms: 100,
+  entries: ["pair 3-4 10000", "pair 5-6 10000", "timed_out 2"],
+  min_mean_max_us: [10_000, 10_000, 10_000],
+  rows: ["timed_out,7,2,2027-01-07T08:00:00.000Z,,,,,100"],
 }
 
 test "a timeout applies to the team's stored traces, until it's removed" with scenarios {
   with_server(() => {
     Team { ann, bo, path, trace } = team_with_trace(lost_response)
     expect bo.get(path).json_at("timeout_ms") == "null"
-    expect_spoiled(bo, trace)
+    expect_findings(bo, trace, spoiled())
 
     expect set_timeout(ann, path, 100).status() == 204
-    expect_timed_out(bo, trace)
+    expect_findings(bo, trace, timed_out)
     power_loss()
     start([])
     expect bo.get(path).int_at("timeout_ms") == 100
-    expect_timed_out(bo, trace)
+    expect_findings(bo, trace, timed_out)
 
     elsewhere = "{investigate(ann)}/traces/a"
     expect ann.put(elsewhere, trace_of(lost_response), :text).status() == 201
-    expect_spoiled(ann, elsewhere)
+    expect_findings(ann, elsewhere, spoiled())
 
     for _ in 0..2 { expect ann.delete("{path}/timeout").status() == 204 }
     expect bo.get(path).json_at("timeout_ms") == "null"
-    expect_spoiled(bo, trace)
+    expect_findings(bo, trace, spoiled())
   })
 }
 
@@ -103,13 +96,16 @@ test "a timeout applies to later uploads" with scenarios {
 test "anyone on the team may try another timeout, for one answer" with scenarios {
   with_server(() => {
     Team { ann, bo, path, trace } = team_with_trace(lost_response)
-    expect_timed_out(bo, trace, "?timeout_ms=100")
-    expect_spoiled(bo, trace)
+    expect_findings(bo, trace, timed_out, "timeout_ms=100")
+    expect_findings(bo, trace, spoiled())
 
     expect set_timeout(ann, path, 100).status() == 204
-    expect_spoiled(bo, trace, none, "?timeout_ms=none")
-    for ms in [5_000, 86_400_000] { expect_spoiled(bo, trace, ms, "?page=1&timeout_ms={ms}") }
-    expect_timed_out(bo, trace)
+    expect_findings(bo, trace, spoiled(), "timeout_ms=none")
+    for ms in [5_000, 86_400_000] {
+      expect_findings(bo, trace, spoiled(ms), "page=1&timeout_ms={ms}")
+    }
+
+    expect_findings(bo, trace, timed_out)
     expect bo.get(path).int_at("timeout_ms") == 100
 
     cy = sign_up("cy")
@@ -173,10 +169,10 @@ test "reports that are read while the timeout changes leave nothing stale" with 
 
     expect bo.get("{trace}/latency").int_at("timeout_ms") == bo.get(path).int_at("timeout_ms")
     expect set_timeout(ann, path, 100).status() == 204
-    expect_timed_out(bo, trace)
+    expect_findings(bo, trace, timed_out)
     expect set_timeout(ann, path, 5_000).status() == 204
-    expect_spoiled(bo, trace, 5_000)
+    expect_findings(bo, trace, spoiled(5_000))
     expect ann.delete("{path}/timeout").status() == 204
-    expect_spoiled(bo, trace)
+    expect_findings(bo, trace, spoiled())
   })
 }

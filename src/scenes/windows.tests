@@ -1,51 +1,40 @@
 // Narrowing an answer with `since` and `until`.
 import tasks
-import server/scenarios { TestClient, checkpoint }
+import server/scenarios { checkpoint }
 import ./helpers {
-  Team, incident, one_pair, outline, set_timeout, sheet_rows, sign_up, stall, team_with_trace,
-  with_server,
+  Findings, Team, expect_findings, incident, one_pair, outline, set_timeout, sheet_rows, sign_up,
+  stall, team_with_trace, with_server,
 }
 
 const one_second = "since=2027-01-07T08:00:01Z&until=2027-01-07T08:00:02Z"
 const views: List<Text> = ["report", "latency", "problems.csv"]
 
-// Checks the report, figures and sheet of `incident`, in the window `one_second` with no timeout.
-fn expect_one_second(client: TestClient, trace: Str, query: Str = one_second) {
-  report = client.get("{trace}/report?{query}")
-  figures = client.get("{trace}/latency?{query}")
-  expect outline(report) == ["pair 5-6 50000", "pair 4-7 400000", "orphan_response 8"]
-  expect report.json_at("totals")
-    == `{"pairs":2,"orphan_responses":1,"reused_ids":0,"unanswered":0,`
-      + `"timed_out":0,"late_responses":0}`
-
-  for reply in [report, figures] {
-    expect reply.text_at("since") == "2027-01-07T08:00:01.000Z"
-    expect reply.text_at("until") == "2027-01-07T08:00:02.000Z"
-  }
-
-  expect ["pairs", "min_us", "mean_us", "max_us"].map(field => figures.int_at("all.{field}"))
-    == [2, 50_000, 225_000, 400_000]
-  expect sheet_rows(client.get("{trace}/problems.csv?{query}"))
-    == ["orphan_response,9,8,2027-01-07T08:00:01.500Z,,,,,"]
+// What's found in `incident`, in the window `one_second` with no timeout.
+const in_one_second = Findings {
+  since: "2027-01-07T08:00:01.000Z",
+  until: "2027-01-07T08:00:02.000Z",
+  entries: ["pair 5-6 50000", "pair 4-7 400000", "orphan_response 8"],
+  min_mean_max_us: [50_000, 225_000, 400_000],
+  rows: ["orphan_response,9,8,2027-01-07T08:00:01.500Z,,,,,"],
 }
 
-// The same as `expect_one_second`, under a timeout of 200 ms.
-fn expect_one_second_timed_out(client: TestClient, trace: Str, query: Str) {
-  figures = client.get("{trace}/latency?{query}")
-  expect outline(client.get("{trace}/report?{query}"))
-    == ["pair 5-6 50000", "timed_out 4", "orphan_response 7 late_for 4", "orphan_response 8"]
-  expect figures.int_at("timed_out") == 1 and figures.int_at("all.max_us") == 50_000
-  expect sheet_rows(client.get("{trace}/problems.csv?{query}")) == [
+// The same under a timeout of 200 ms.
+const timed_out_in_one_second = Findings {
+  ..in_one_second,
+  timeout_ms: 200,
+  entries: ["pair 5-6 50000", "timed_out 4", "orphan_response 7 late_for 4", "orphan_response 8"],
+  min_mean_max_us: [50_000, 50_000, 50_000],
+  rows: [
     "timed_out,2,4,2027-01-07T08:00:01.000Z,,,,,200",
     "orphan_response,2,7,2027-01-07T08:00:01.400Z,,,4,2027-01-07T08:00:01.000Z,200",
     "orphan_response,9,8,2027-01-07T08:00:01.500Z,,,,,200",
-  ]
+  ],
 }
 
 test "anyone on the team may narrow one answer to a window, or to one end of it" with scenarios {
   with_server(() => {
     Team { bo, trace, .. } = team_with_trace(incident)
-    expect_one_second(bo, trace)
+    expect_findings(bo, trace, in_one_second, one_second)
 
     late = bo.get("{trace}/report?since=2027-01-07T08:00:02Z")
     expect outline(late) == ["pair 9-10 20000", "unanswered 11"] and late.json_at("until") == "null"
@@ -56,7 +45,7 @@ test "anyone on the team may narrow one answer to a window, or to one end of it"
     expect ["pairs", "orphan_responses", "unanswered"].map(it => whole.int_at("totals.{it}"))
       == [4, 1, 1]
     expect whole.json_at("since") == "null" and whole.json_at("until") == "null"
-    expect_one_second(bo, trace)
+    expect_findings(bo, trace, in_one_second, one_second)
   })
 }
 
@@ -78,12 +67,12 @@ test "a window that takes in the whole trace changes only `since` and `until`" w
 test "a window works with a timeout that's tried or saved" with scenarios {
   with_server(() => {
     Team { ann, bo, path, trace } = team_with_trace(incident)
-    expect_one_second_timed_out(bo, trace, "{one_second}&timeout_ms=200")
+    expect_findings(bo, trace, timed_out_in_one_second, "{one_second}&timeout_ms=200")
     expect set_timeout(ann, path, 200).status() == 204
-    expect_one_second_timed_out(bo, trace, one_second)
-    expect_one_second(bo, trace, "{one_second}&timeout_ms=none")
+    expect_findings(bo, trace, timed_out_in_one_second, one_second)
+    expect_findings(bo, trace, in_one_second, "{one_second}&timeout_ms=none")
     expect ann.delete("{path}/timeout").status() == 204
-    expect_one_second(bo, trace)
+    expect_findings(bo, trace, in_one_second, one_second)
   })
 }
 
@@ -95,7 +84,7 @@ test "a window's times are read as a trace's are, to the microsecond" with scena
       "2027-01-07%2008:00:01z",
       "2027-01-07T08:00:01.0000009Z",
     ] {
-      expect_one_second(bo, trace, "since={since}&until=2027-01-07T08:00:02Z")
+      expect_findings(bo, trace, in_one_second, "since={since}&until=2027-01-07T08:00:02Z")
     }
 
     // Windows that are a microsecond apart don't share an entry in the cache.
