@@ -21,20 +21,24 @@ test "the figures of 200 latencies" {
 }
 
 test "a lost response doesn't spoil the unambiguous figures" {
-  summary = summary_of(">a@0 >b@10 <b@30 >a@5000 <a@5020")
+  summary = summary_of(">a@0us >b@10us <b@30us >a@5000us <a@5020us")
   expect summary.all is some(Figures { pairs: 2, min_us: 20, max_us: 5020, .. })
   expect summary.unambiguous is some(Figures { pairs: 1, min_us: 20, max_us: 20, .. })
 }
 
 test "with a timeout, a lost response spoils no figure, and is counted" {
-  summary = summarize(reports.report_on(scripted(">a@0 >b@10 <b@30 >a@5000 <a@5020 >c@5030"), 2))
+  summary = summarize(
+    reports.report_on(scripted(">a@0us >b@10us <b@30us >a@5000us <a@5020us >c@5030us"), 2)
+  )
   expect summary.all is some(Figures { pairs: 2, max_us: 20, .. })
   expect summary.unambiguous == summary.all
   expect summary.timeout_ms == 2 and summary.timed_out == 1
 }
 
 test "the figures and counts are of the window, which they show" {
-  messages = scripted(">c@0 >a@9 <a@1 >a@10 <a@90 >b@2000 >a@2010 <a@2030 >a@2050 <a@2040 >c@4000")
+  messages = scripted(
+    ">c >a@9us <a@1us >a@10us <a@90us >b@2ms >a@2010us <a@2030us >a@2050us <a@2040us >c@4ms"
+  )
   summary = summarize(reports.report_within(messages, 1, between(2_000, none)))
   expect summary.all is some(Figures { pairs: 1, max_us: 20, .. })
   expect summary.pairs_without_latency == 1 and summary.timed_out == 1
@@ -42,7 +46,7 @@ test "the figures and counts are of the window, which they show" {
 }
 
 test "a pair whose clock went back is counted apart" {
-  summary = summary_of(">a@9 <a@1 >a@1 <a@4")
+  summary = summary_of(">a@9us <a@1us >a@1us <a@4us")
   expect summary.pairs_without_latency == 1
   expect summary.all is some(Figures { pairs: 1, min_us: 3, mean_us: 3, .. })
 }

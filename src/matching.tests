@@ -29,21 +29,22 @@ test "requests that share an ID are flagged, and answered oldest first" {
 }
 
 test "timestamps don't decide what came first" {
-  expect outcomes_of(">a@9 <a@1") == [:opens, :answers(0)]
-  expect outcomes_of("<a@9 >a@1") == [:orphan, :opens]
+  expect outcomes_of(">a@9us <a@1us") == [:opens, :answers(0)]
+  expect outcomes_of("<a@9us >a@1us") == [:orphan, :opens]
 }
 
 test "a request that has timed out isn't answered, and makes no later one a reuse" {
-  expect outcomes_of(">a@0 >a@1001 <a@1002 <a@1003", 1) == [:opens, :opens, :answers(1), :orphan]
+  expect outcomes_of(">a@0us >a@1001us <a@1002us <a@1003us", 1)
+    == [:opens, :opens, :answers(1), :orphan]
 }
 
 test "a request may time out behind an older one that's still open" {
-  expect outcomes_of(">a@5000 >a@0 >a@1500 <a@1500 <a@1500 <a@0", 1)
+  expect outcomes_of(">a@5000us >a@0us >a@1500us <a@1500us <a@1500us <a@0us", 1)
     == [:opens, :reuses(0), :reuses(0), :answers(0), :answers(2), :orphan]
 }
 
 test "an orphan is late only if the previous message with its ID is a request" {
-  expect outcomes_of(">a@0 >a@1 >b@2000 <a@2000 <a@2000", 1)
+  expect outcomes_of(">a@0us >a@1us >b@2000us <a@2000us <a@2000us", 1)
     == [:opens, :reuses(0), :opens, :late(1), :orphan]
 }
 

@@ -9,7 +9,7 @@ fn rows_of(report: Report) -> List<List<Text>> {
 expect rows_of(Report { timeout_ms: none }).size == 1
 
 test "the sheet has a row for each problem, with timestamps to the microsecond" {
-  rows = rows_of(reports.report_on(scripted(">a@1 <b@2 >a@3 <a@4"), none))
+  rows = rows_of(reports.report_on(scripted(">a@1us <b@2us >a@3us <a@4us"), none))
   expect rows[1..].map(row => row.join("|")) == [
     "orphan_response|b|3|1970-01-01T00:00:00.000002Z|||||",
     "reused_id|a|4|1970-01-01T00:00:00.000003Z|2|1970-01-01T00:00:00.000001Z|||",
@@ -17,7 +17,7 @@ test "the sheet has a row for each problem, with timestamps to the microsecond" 
 }
 
 test "each row shows the timeout, and a late response shows its request" {
-  rows = rows_of(reports.report_on(scripted(">a@1 <a@2002"), 2))
+  rows = rows_of(reports.report_on(scripted(">a@1us <a@2002us"), 2))
   expect rows[1..].map(row => row.join("|")) == [
     "timed_out|a|2|1970-01-01T00:00:00.000001Z|||||2",
     "orphan_response|a|3|1970-01-01T00:00:00.002002Z|||2|1970-01-01T00:00:00.000001Z|2",

@@ -3,7 +3,7 @@ import ./samples { SampleId, Step, between, messages_of, scripted }
 fn pairs_of(script: Str) -> List<Pair> { report_on(scripted(script), none).pairs }
 
 test "a report has the pairs, the problems and the requests that were left open" {
-  report = report_on(scripted(">a@1000 >a@2000 <b@3000 <a@3250"), none)
+  report = report_on(scripted(">a@1000us >a@2000us <b@3000us <a@3250us"), none)
   expect json.encode(report.page(1) else panic("there's always a first page"))
     == [
       `{"page":1,"pages":1,"timeout_ms":null,"since":null,"until":null,`,
@@ -25,7 +25,8 @@ test "a report has the pairs, the problems and the requests that were left open"
 }
 
 test "a tie has a latency of 0, and a clock that went back gives none" {
-  expect pairs_of(">a@5 <a@5 >a@5 <a@4 >a@4 <a@9").map(pair => pair.latency_us) == [0, none, 5]
+  expect pairs_of(">a@5us <a@5us >a@5us <a@4us >a@4us <a@9us").map(pair => pair.latency_us)
+    == [0, none, 5]
 }
 
 test "a latency may span all the years that a timestamp can have" {
@@ -50,7 +51,7 @@ fn problems_of(report: Report) -> List<Text> {
 }
 
 test "a request that timed out is listed at its own line, after its reuse" {
-  report = report_on(scripted(">a@0 >a@600 <a@1300 >b@1400 >b@1500 >c@3000"), 1)
+  report = report_on(scripted(">a@0us >a@600us <a@1300us >b@1400us >b@1500us >c@3000us"), 1)
   expect problems_of(report)
     == ["timed_out 2", "reused_id 3", "timed_out 5", "reused_id 6", "timed_out 6"]
   expect report.pairs is [Pair { latency_us: some(700), ambiguous: true, .. }]
@@ -58,13 +59,13 @@ test "a request that timed out is listed at its own line, after its reuse" {
 }
 
 test "a request stays closed when the clock goes back" {
-  report = report_on(scripted(">a@0 >b@1001 <a@5"), 1)
+  report = report_on(scripted(">a@0us >b@1001us <a@5us"), 1)
   expect problems_of(report) == ["timed_out 2", "orphan_response 4"]
   expect report.problems[1].late_for == report.problems[0].message
 }
 
 test "a late response after its ID's next request is taken for that request's" {
-  report = report_on(scripted(">a@0 >a@2000 <a@2001 <a@2500"), 1)
+  report = report_on(scripted(">a@0us >a@2000us <a@2001us <a@2500us"), 1)
   expect report.pairs is [Pair { latency_us: some(1), ambiguous: false, .. }]
   expect problems_of(report) == ["timed_out 2", "orphan_response 5"]
   expect report.problems[1].late_for is none
@@ -155,7 +156,7 @@ test "no message is left out of the report, or accounted for twice" (steps: List
 }
 
 test "a pair that crosses a window's edge is kept whole, and so is one that spans the window" {
-  messages = scripted(">c@0 >a@5 <a@10 >b@19 <b@25 <c@30")
+  messages = scripted(">c@0us >a@5us <a@10us >b@19us <b@25us <c@30us")
   report = report_within(messages, none, between(10, 20))
   expect report.pairs.map(it => (it.request.line, it.response.line, it.latency_us))
     == [(3, 4, 5), (5, 6, 6), (2, 7, 30)]
@@ -164,11 +165,11 @@ test "a pair that crosses a window's edge is kept whole, and so is one that span
 
 test "a pair whose clock went back is in the window of either message" {
   window = each(between(0, 10), between(20, 30))
-  expect report_within(scripted(">a@25 <a@5"), none, window).pairs.size == 1
+  expect report_within(scripted(">a@25us <a@5us"), none, window).pairs.size == 1
 }
 
 test "a reuse and an ambiguous pair stay so when the other request is outside the window" {
-  messages = scripted(">a@0 >a@10 <a@20 <a@30")
+  messages = scripted(">a@0us >a@10us <a@20us <a@30us")
   later = report_within(messages, none, between(10, 20))
   expect problems_of(later) == ["reused_id 3"] and later.problems[0].open_request?.line == 2
   expect later.pairs.map(it => (it.request.line, it.latency_us, it.ambiguous))
@@ -179,7 +180,7 @@ test "a reuse and an ambiguous pair stay so when the other request is outside th
 }
 
 test "a request times out by a line outside the window, and a late response by its own time" {
-  messages = scripted(">a@0 <a@2000")
+  messages = scripted(">a@0us <a@2000us")
   earlier = report_within(messages, 1, between(none, 10))
   expect problems_of(earlier) == ["timed_out 2"] and earlier.unanswered.is_empty()
 
@@ -256,7 +257,7 @@ test "every page has the whole report's totals, each from its own list" {
 }
 
 test "every page shows the timeout, and counts a late response as an orphan too" {
-  report = report_on(scripted(">a >b >b >c <a@1001 <a@1001 <b@1001 >c@1001"), 1)
+  report = report_on(scripted(">a >b >b >c <a@1001us <a@1001us <b@1001us >c@1001us"), 1)
   page = report.page(each(1..=4), 2) else panic("eight problems fill four pages")
   expect page.timeout_ms == 1
   expect page.totals == Totals {
@@ -271,7 +272,7 @@ test "every page shows the timeout, and counts a late response as an orphan too"
 
 test "every page shows the window, and the totals count just what's in it" {
   window = between(10, 20)
-  messages = scripted(">a <a >b <c <c@10 <c@11 >a@12 >a@13 <a@14 <c@20 >b@20")
+  messages = scripted(">a <a >b <c <c@10us <c@11us >a@12us >a@13us <a@14us <c@20us >b@20us")
   page = report_within(messages, none, window).page(each(1, 2), 2)
     else panic("three problems fill two pages")
   expect page.pages == 2 and page.since == window.since and page.until == window.until

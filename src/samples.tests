@@ -16,20 +16,29 @@ pub fn messages_of(steps: [Step]) -> List<Message> {
   })
 }
 
-// Reads a script such as ">a >b <b@250", where > is a request and < is a response. A message is at
-// the microsecond that follows its @, or else at 0.
-pub fn scripted(script: Str) -> List<Message> {
-  messages_of(script.words().map(word => {
-    (id, micros) = word[1..].cut('@')
-    Step {
+// Reads a script such as ">a >b@250us <b@3ms", where > is a request and < is a response. Each has
+// its ID, and is at `start` unless an @ says how long after that.
+pub fn scripted(script: Str, start: Moment = Moment.epoch()) -> List<Message> {
+  var messages = List<Message>()
+  for word in script.words() {
+    (id, time) = word[1..].cut('@')
+    messages.push(Message {
+      line: messages.size + 2,
+      timestamp: start + duration_of(time else "0us"),
       direction: if word.starts_with(">") { :request } else { :response },
-      id: SampleId.from_name(id) else panic("an ID is a, b or c"),
-      micros: u16((micros else "0").to_int() else panic("a number follows the @")),
-    }
-  }))
+      transaction_id: id,
+    })
+  }
+
+  messages
 }
 
-// A window whose ends are in microseconds, as a script's times are.
+fn duration_of(time: Str) -> Duration {
+  if time.strip_suffix("ms")?.to_int() is some(ms) { return 1ms * ms }
+  1us * (time.strip_suffix("us")?.to_int() else panic("a time is a number of ms or us"))
+}
+
+// A window whose ends are in microseconds after the epoch.
 pub fn between(since: u16?, until: u16?) -> Window {
   Window {
     since: since.map(micros => Moment.epoch() + 1us * Int(micros)),

@@ -3,15 +3,15 @@ import ./samples { Step, messages_of, scripted }
 expect expiries([], 1).is_empty()
 
 test "with no timeout, nothing expires" {
-  expect expiries(scripted(">a@0 >b@60000"), none) == [2, 2]
+  expect expiries(scripted(">a@0us >b@60000us"), none) == [2, 2]
 }
 
 test "exactly the timeout is still in time" {
-  expect expiries(scripted(">a@0 >b@1000 <c@1001 >a@2000"), 1) == [2, 4, 4, 4]
+  expect expiries(scripted(">a@0us >b@1000us <c@1001us >a@2000us"), 1) == [2, 4, 4, 4]
 }
 
 test "after the clock goes back, a later request may expire first" {
-  expect expiries(scripted(">a@5000 >b@0 >c@1500 <b@500 <a@6001"), 1) == [4, 2, 4, 4, 5]
+  expect expiries(scripted(">a@5000us >b@0us >c@1500us <b@500us <a@6001us"), 1) == [4, 2, 4, 4, 5]
 }
 
 test "a timeout works across all the years that a timestamp can have" {

@@ -66,7 +66,7 @@ test "an upload obeys If-Match and If-None-Match" with scenarios {
   with_server(() => {
     Team { ann, bo, path, .. } = team_with_trace(incident)
     (trace, unused) = ("{path}/traces/t", "{path}/traces/unused")
-    (first, second) = (trace_of(stall), trace_of(">1@799 >2@800 >2@900 >3@1200 <3@1210"))
+    (first, second) = (trace_of(stall), trace_of(">1@799ms >2@800ms >2@900ms >3@1200ms <3@1210ms"))
     created = put_if(ann, ("if-none-match", "*"), trace, first)
     expect created.status() == 201
 

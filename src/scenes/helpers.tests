@@ -1,7 +1,9 @@
 // What the scenes share. A scene runs the real server on a simulated network, disk and clock.
 import json
+import time
 import server/scenarios { Reply, TestClient, anonymous, as_user }
 import ../main
+import ../samples
 
 pub fn with_server(scenario: fn()) { scenarios.run(main.main, scenario) }
 
@@ -80,25 +82,22 @@ pub fn one_pair(id: Str, seconds: Int) -> Text {
     """
 }
 
-// Writes a trace from a script such as ">7@0 <7@100.001", where > is a request and < is a response.
-// Each has its ID, and then its milliseconds after 08:00.
+// Writes the file for a script that starts at 08:00. `samples.scripted` explains the notation.
 pub fn trace_of(script: Str) -> Text {
+  start = time.parse("2027-01-07T08:00:00Z") else panic("that's a time")
   var file = "timestamp,direction,transaction_id\n"
-  for word in script.words() {
-    (id, time) = word[1..].cut('@')
-    (ms, fraction) = (time else panic("a message has a time")).cut('.')
-    digits = ms.pad_start(5, '0') + (fraction else "")
-    direction = if word.starts_with(">") { "request" } else { "response" }
-    file.add("2027-01-07T08:00:{digits[..2]}.{digits[2..]}Z,{direction},{id}\n")
+  for message in samples.scripted(script, start) {
+    file.add("{message.timestamp},{message.direction},{message.transaction_id}\n")
   }
 
   file
 }
 
-pub const incident = ">1@0 <1@10 >2@1000 >3@1100 <3@1150 <2@1400 <9@1500 >4@2000 <4@2020 >5@2500"
+pub const incident =
+  ">1@0ms <1@10ms >2@1000ms >3@1100ms <3@1150ms <2@1400ms <9@1500ms >4@2000ms <4@2020ms >5@2500ms"
 
 // The call on line 2 waits through all of the second from 08:00:01.
-pub const stall = ">1@900 >2@1100 <2@1110 <1@2100"
+pub const stall = ">1@900ms >2@1100ms <2@1110ms <1@2100ms"
 
 // Returns a line for each entry in a report's lists.
 pub fn outline(report: Reply) -> List<Text> {

@@ -7,7 +7,7 @@ import ./helpers {
 }
 
 // The response to line 2 was lost.
-const lost_response = ">7@0 >7@1000 <7@1010 >7@2000 <7@2010"
+const lost_response = ">7@0ms >7@1000ms <7@1010ms >7@2000ms <7@2010ms"
 
 // What's found in `lost_response` under a timeout that's too long to matter, or none.
 fn spoiled(timeout_ms: Int? = none) -> Findings {
@@ -65,7 +65,8 @@ test "a timeout applies to later uploads" with scenarios {
     Team { ann, bo, path, trace } = team_with_trace(lost_response)
     expect set_timeout(ann, path, 100).status() == 204
 
-    expect bo.put(trace, trace_of(">1@0 >2@0 <1@100 <2@100.001 <2@150"), :text).status() == 200
+    expect bo.put(trace, trace_of(">1@0ms >2@0ms <1@100ms <2@100001us <2@150ms"), :text).status()
+      == 200
     report = bo.get("{trace}/report")
     expect outline(report)
       == ["pair 2-4 100000", "timed_out 3", "orphan_response 5 late_for 3", "orphan_response 6"]
@@ -75,7 +76,9 @@ test "a timeout applies to later uploads" with scenarios {
     expect sheet_rows(bo.get("{trace}/problems.csv"))[1]
       == "orphan_response,2,5,2027-01-07T08:00:00.100001Z,,,3,2027-01-07T08:00:00.000Z,100"
 
-    expect bo.put(trace, trace_of(">5@0 >5@60 <5@130 >6@140 >6@150 >8@300"), :text).status() == 200
+    expect bo.put(trace, trace_of(">5@0ms >5@60ms <5@130ms >6@140ms >6@150ms >8@300ms"), :text)
+        .status()
+      == 200
     expect outline(bo.get("{trace}/report")) == [
       "pair 3-4 70000 ambiguous",
       "timed_out 2",
@@ -87,7 +90,8 @@ test "a timeout applies to later uploads" with scenarios {
     ]
 
     // This one's clock goes back.
-    expect bo.put(trace, trace_of(">1@500 >2@0 >3@150 <2@50 <1@400"), :text).status() == 200
+    expect bo.put(trace, trace_of(">1@500ms >2@0ms >3@150ms <2@50ms <1@400ms"), :text).status()
+      == 200
     expect outline(bo.get("{trace}/report"))
       == ["pair 2-6 null", "timed_out 3", "timed_out 4", "orphan_response 5 late_for 3"]
   })

@@ -155,14 +155,16 @@ test "a bad window is refused, and so is an outsider with a good one" with scena
 
 test "a window goes by each message's own time, even if the clock goes back" with scenarios {
   with_server(() => {
-    Team { bo, trace, .. } = team_with_trace(">1@1000 <1@1010 >2@0 <2@30 >3@1200 <3@1220")
+    Team { bo, trace, .. } =
+      team_with_trace(">1@1000ms <1@1010ms >2@0ms <2@30ms >3@1200ms <3@1220ms")
     expect outline(bo.get("{trace}/report?{one_second}")) == ["pair 2-3 10000", "pair 6-7 20000"]
   })
 }
 
 test "a window's edges make no orphan, and leave no request unanswered" with scenarios {
   with_server(() => {
-    Team { bo, trace, .. } = team_with_trace(">1@0 >2@900 <2@1100 >3@1900 <3@2300 <1@3000")
+    Team { bo, trace, .. } =
+      team_with_trace(">1@0ms >2@900ms <2@1100ms >3@1900ms <3@2300ms <1@3000ms")
     expect outline(bo.get("{trace}/report?{one_second}"))
       == ["pair 3-4 200000", "pair 5-6 400000", "pair 2-7 3000000"]
     expect bo.get("{trace}/latency?{one_second}").int_at("all.mean_us") == 1_200_000
@@ -190,8 +192,9 @@ test "a window shows a call that waited through all of it" with scenarios {
 test "a window leaves out calls on one side of it, backward ones and earlier unanswered ones"
     with scenarios {
   with_server(() => {
-    Team { bo, trace, .. } =
-      team_with_trace(">1@0 >2@500 <1@999 <2@2000 >3@2000 <3@2010 >4@2500 <4@400 >5@600")
+    Team { bo, trace, .. } = team_with_trace(
+      ">1@0ms >2@500ms <1@999ms <2@2000ms >3@2000ms <3@2010ms >4@2500ms <4@400ms >5@600ms"
+    )
     expect outline(bo.get("{trace}/report?{one_second}")) == ["pair 3-5 1500000"]
     expect bo.get("{trace}/latency?{one_second}").int_at("pairs_without_latency") == 0
   })
@@ -199,7 +202,8 @@ test "a window leaves out calls on one side of it, backward ones and earlier una
 
 test "a window shows a request whose time ran out in it" with scenarios {
   with_server(() => {
-    Team { ann, bo, path, trace } = team_with_trace(">1@799 >2@800 >2@900 >3@1200 <3@1210")
+    Team { ann, bo, path, trace } =
+      team_with_trace(">1@799ms >2@800ms >2@900ms >3@1200ms <3@1210ms")
     for (query, is_saved) in [
       ("{one_second}&timeout_ms=200", false),
       ("since=2027-01-07T08:00:01Z&timeout_ms=200", false),
@@ -232,7 +236,7 @@ test "a window shows a request whose time ran out at its end, but not the late r
 test "a window's pages have just its own entries" with scenarios {
   set_time_limit(2m)
   with_server(() => {
-    Team { bo, trace, .. } = team_with_trace(List.filled_by(12_000, ms => "<1@{ms}").join(" "))
+    Team { bo, trace, .. } = team_with_trace(List.filled_by(12_000, ms => "<1@{ms}ms").join(" "))
     query = "since=2027-01-07T08:00:01Z&until=2027-01-07T08:00:07Z"
     first = bo.get("{trace}/report?{query}")
     expect first.int_at("totals.orphan_responses") == 6_000 and first.int_at("pages") == 2
