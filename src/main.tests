@@ -10,6 +10,10 @@ import ./scenes/helpers {
   upload_pair, with_server,
 }
 
+test "the health check needs no token" with scenarios {
+  with_server(() => { expect anonymous().get("/healthz").status() == 200 })
+}
+
 // This runs many times, each with a different fault inside `simulate`: a crash, a power loss, a
 // full disk or a failed sync, at each write and sync in turn.
 test "whatever fails, an acknowledged upload is kept, and a report agrees with its file"

@@ -1,6 +1,6 @@
 // Signing up, and logging in and out.
 import server/scenarios { anonymous, as_user }
-import ./helpers { investigate, send_login, sign_up, with_server }
+import ./helpers { investigate, log_in, send_login, sign_up, with_server }
 
 type NamePart = word | capitals | accent | domain | at | space | slash | percent | dot
 type NameParts = List<NamePart> where it.size <= 4
@@ -15,6 +15,15 @@ table spelling(part: NamePart) -> Str {
   :slash    => "/"
   :percent  => "%41"
   :dot      => "."
+}
+
+test "logging out ends just that session" with scenarios {
+  with_server(() => {
+    (first, second) = (sign_up("ann"), log_in("ann"))
+    expect second.post("/logout", "").status() == 204
+    expect second.get("/investigations").status() == 401
+    expect first.get("/investigations").status() == 200
+  })
 }
 
 test "a login may be sent as a form" with scenarios {

@@ -126,6 +126,23 @@ test "an upload with just a date for a condition is stored" with scenarios {
   })
 }
 
+test "beside If-None-Match, a date refuses only an upload to an unused name" with scenarios {
+  with_server(() => {
+    Team { ann, path, trace, .. } = team_with_trace("")
+    dated = ann.with_header("if-unmodified-since", "soon")
+    expect put_if(dated, ("if-none-match", `"x"`), trace, capture).status() == 200
+    expect put_if(dated, ("if-none-match", "*"), "{path}/traces/unused", capture).status() == 412
+  })
+}
+
+test "a download's ETag doesn't do for an upload's If-Match" with scenarios {
+  with_server(() => {
+    Team { ann, trace, .. } = team_with_trace("")
+    refused = put_if(ann, ("if-match", ann.get(trace).header("etag")), trace, capture)
+    expect refused.status() == 412 and refused.text_at("error") == "bad_condition"
+  })
+}
+
 test "of two uploads at once with the same condition, just one is stored" with scenarios {
   is_new = each(false, true)
   with_server(() => {

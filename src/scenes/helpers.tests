@@ -62,6 +62,8 @@ pub fn upload_pair(client: TestClient, path: Str, i: Int) -> Reply {
   client.put("{path}/traces/{i}", one_pair("7", i), :text)
 }
 
+pub const views: List<Text> = ["report", "latency", "problems.csv"]
+
 // Line 5 reuses an ID, and line 7 is an orphan.
 pub const capture = """
   timestamp,direction,transaction_id,note

@@ -70,6 +70,23 @@ test "a teammate may leave, but only the lead manages the investigation" with sc
   })
 }
 
+test "a team with 100 teammates takes no newcomer until one is removed" with scenarios {
+  set_time_limit(2m)
+  with_server(() => {
+    (ann, _) = (sign_up("ann"), sign_up("newcomer"))
+    team = "{investigate(ann)}/team"
+    for i in 0..100 {
+      expect ann.put("{team}/{sign_up("mate{i}").name}", "").status() == 204
+    }
+
+    refused = ann.put("{team}/newcomer", "")
+    expect refused.status() == 409 and refused.text_at("message") == "The team is full."
+    expect ann.put("{team}/mate0", "").status() == 204
+    expect ann.delete("{team}/mate0").status() == 204
+    expect ann.put("{team}/newcomer", "").status() == 204
+  })
+}
+
 test "investigations are listed in pages" with scenarios {
   with_server(() => {
     ann = sign_up("ann")

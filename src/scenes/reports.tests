@@ -1,7 +1,11 @@
 // A whole trace's report, latency figures and sheet, and the cache that keeps them.
+import csv
 import tasks
 import server/scenarios { checkpoint, day, kill, start, wait }
-import ./helpers { Team, capture, investigate, one_pair, sign_up, team_of, with_server }
+import ./helpers {
+  Team, capture, investigate, one_pair, outline, sign_up, team_of, team_with_trace, views,
+  with_server,
+}
 
 test "a trace has a match report and latency figures" with scenarios {
   with_server(() => {
@@ -66,6 +70,67 @@ test "a trace's problems are downloaded as a sheet" with scenarios {
         + "late_for_line,late_for_timestamp,timeout_ms\r\n"
         + "reused_id,17,5,2027-01-07T08:00:00.030Z,2,2027-01-07T08:00:00.000Z,,,\r\n"
         + "orphan_response,99,7,2027-01-07T08:00:00.050Z,,,,,\r\n"
+  })
+}
+
+test "IDs that only look alike aren't paired, and the sheet may mark one in the middle"
+    with scenarios {
+  with_server(() => {
+    Team { ann, trace, .. } = team_with_trace(">7 >a <07 <A <7\u{a0} <a;-b")
+    expect outline(ann.get("{trace}/report")) == [
+      "orphan_response 4",
+      "orphan_response 5",
+      "orphan_response 6",
+      "orphan_response 7",
+      "unanswered 2",
+      "unanswered 3",
+    ]
+
+    expect csv.rows(ann.get("{trace}/problems.csv").body, ',').last()?.get(1) == "a;'-b"
+  })
+}
+
+test "a leap second is read as the second after it" with scenarios {
+  file = """
+    timestamp,direction,transaction_id
+    2016-12-31T23:59:59.990Z,request,7
+    2016-12-31T23:59:60.010Z,response,7
+    """
+
+  with_server(() => {
+    ann = sign_up("ann")
+    trace = "{investigate(ann)}/traces/t"
+    expect ann.put(trace, file, :text).status() == 201
+    report = ann.get("{trace}/report")
+    expect report.int_at("pairs.0.latency_us") == 20_000
+    expect report.text_at("pairs.0.response.timestamp") == "2017-01-01T00:00:00.010Z"
+  })
+}
+
+test "of several bad parameters, the timeout is named first, then the window, then the page"
+    with scenarios {
+  with_server(() => {
+    Team { ann, trace, .. } = team_with_trace("")
+    for (query, field) in [
+      ("page=0&since=x&timeout_ms=0", "timeout_ms"),
+      ("page=0&since=x", "since"),
+      ("page=0", "page"),
+    ] {
+      refused = ann.get("{trace}/report?{query}")
+      expect refused.status() == 400 and refused.text_at("field") == field
+    }
+  })
+}
+
+test "a parameter that an answer doesn't take is ignored, but a repeated one is refused"
+    with scenarios {
+  with_server(() => {
+    Team { ann, trace, .. } = team_with_trace("")
+    for view in views {
+      expect ann.get("{trace}/{view}?page=0").status() == if view == "report" { 400 } else { 200 }
+      expect ann.get("{trace}/{view}?Since=x").status() == 200
+      expect ann.get("{trace}/{view}?timeout_ms=5&timeout_ms=5").status() == 400
+    }
   })
 }
 

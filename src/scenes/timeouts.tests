@@ -3,7 +3,7 @@ import tasks
 import server/scenarios { power_loss, start }
 import ./helpers {
   Findings, Team, expect_findings, investigate, outline, set_timeout, sheet_rows, sign_up,
-  team_with_trace, trace_of, with_server,
+  team_with_trace, trace_of, views, with_server,
 }
 
 // The response to line 2 was lost.
@@ -113,7 +113,7 @@ test "anyone on the team may try another timeout, for one answer" with scenarios
     expect bo.get(path).int_at("timeout_ms") == 100
 
     cy = sign_up("cy")
-    for view in ["report", "latency", "problems.csv"] {
+    for view in views {
       expect cy.get("{trace}/{view}?timeout_ms=100").status() == 404
       for value in [
         "0",

@@ -1,7 +1,9 @@
 // Storing, listing, replacing and deleting traces.
 import tasks
-import server/scenarios { becomes_true, count_files_containing, power_loss, start }
-import ./helpers { capture, investigate, one_pair, sign_up, with_server }
+import server/scenarios { Reply, becomes_true, count_files_containing, power_loss, start }
+import ./helpers {
+  Team, capture, investigate, one_pair, sign_up, team_with_trace, trace_of, with_server,
+}
 
 test "a team's trace is kept as it was sent, until it's replaced or deleted" with scenarios {
   with_server(() => {
@@ -26,6 +28,41 @@ test "a team's trace is kept as it was sent, until it's replaced or deleted" wit
 
     expect bo.delete(trace).status() == 204
     expect ann.get(trace).status() == 404 and ann.delete(trace).status() == 404
+  })
+}
+
+fn names_in(listing: Reply) -> List<Text> {
+  List.filled_by(listing.int_at("traces.size"), i => listing.text_at("traces.{i}.name"))
+}
+
+test "traces are listed by name, in pages of 1 to 200" with scenarios {
+  with_server(() => {
+    Team { ann, path, .. } = team_with_trace("")
+    for name in ["b", "B", "10", "9"] {
+      expect ann.put("{path}/traces/{name}", trace_of(""), :text).status() == 201
+    }
+
+    first = ann.get("{path}/traces?limit=2")
+    second = ann.get("{path}/traces?limit=2&from={first.text_at("next")}")
+    third = ann.get("{path}/traces?limit=2&from={second.text_at("next")}")
+    expect [first, second, third].map(page => names_in(page)) == [["10", "9"], ["B", "a"], ["b"]]
+    expect third.json_at("next") == "null"
+
+    for (limit, status) in [(200, 200), (0, 400), (201, 400)] {
+      expect ann.get("{path}/traces?limit={limit}").status() == status
+    }
+  })
+}
+
+test "a trace's name can't be dots, or have a slash or an ASCII control character" with scenarios {
+  with_server(() => {
+    ann = sign_up("ann")
+    path = investigate(ann)
+    for name in ["%2E", "%2E%2E", "a%2Fb", "a%01"] {
+      expect ann.put("{path}/traces/{name}", capture, :text).status() == 400
+    }
+
+    expect ann.put("{path}/traces/a%C2%85", capture, :text).status() == 201
   })
 }
 

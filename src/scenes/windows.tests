@@ -3,11 +3,10 @@ import tasks
 import server/scenarios { checkpoint }
 import ./helpers {
   Findings, Team, expect_findings, incident, one_pair, outline, set_timeout, sheet_rows, sign_up,
-  stall, team_with_trace, with_server,
+  stall, team_with_trace, views, with_server,
 }
 
 const one_second = "since=2027-01-07T08:00:01Z&until=2027-01-07T08:00:02Z"
-const views: List<Text> = ["report", "latency", "problems.csv"]
 
 // What's found in `incident`, in the window `one_second` with no timeout.
 const in_one_second = Findings {
