@@ -26,7 +26,7 @@ pub fn add_routes(edit router: http.Router<Text>) {
   })
 }
 
-data Wanted is http.Query { page: PageNumber = 1 }
+data PageQuery is http.Query { page: PageNumber = 1 }
 
 // A timeout to try for one answer. It's written as its milliseconds, or as `none`.
 data TrialTimeout { ms: TimeoutMs? }
@@ -43,40 +43,40 @@ TrialTimeout is FromText {
   }
 }
 
-data Trial { timeout_ms: TrialTimeout? }
-Trial is http.Query { null_is_none = false }
+data TimeoutQuery { timeout_ms: TrialTimeout? }
+TimeoutQuery is http.Query { null_is_none = false }
 
 // Returns the timeout that was asked for, or else the saved one.
-fn Trial.timeout_for(self, investigation: Investigation) -> TimeoutMs? {
+fn TimeoutQuery.timeout_for(self, investigation: Investigation) -> TimeoutMs? {
   if @timeout_ms is some(asked) { asked.ms } else { investigation.timeout_ms }
 }
 
-spec fn is_in_force(timeout_ms: TimeoutMs?, trial: Trial, investigation: Investigation) -> Bool {
-  match trial.timeout_ms {
-    some(asked) => timeout_ms == asked.ms
-    none => timeout_ms == investigation.timeout_ms
+spec fn is_in_force(used: TimeoutMs?, query: TimeoutQuery, investigation: Investigation) -> Bool {
+  match query.timeout_ms {
+    some(asked) => used == asked.ms
+    none => used == investigation.timeout_ms
   }
 }
 
 // A window as it's asked for. A Timestamp is read from the same text as a trace's times are, but
 // keeps what's finer than a microsecond.
-data Stretch { since: time.Timestamp?, until: time.Timestamp? }
+data WindowQuery { since: time.Timestamp?, until: time.Timestamp? }
   where is_in_order(since, until), "must have a since that's before its until"
 
-Stretch is http.Query { null_is_none = false }
+WindowQuery is http.Query { null_is_none = false }
 
 fn is_in_order(since: time.Timestamp?, until: time.Timestamp?) -> Bool {
   (some(start), some(end)) = (since, until) else return true
   start.moment() < end.moment()
 }
 
-fn Stretch.window(self) -> Window {
+fn WindowQuery.window(self) -> Window {
   Window { since: @since.map(it => it.moment()), until: @until.map(it => it.moment()) }
 }
 
-spec fn is_asked_for(window: Window, stretch: Stretch) -> Bool {
-  window.since == stretch.since.map(it => it.moment())
-    and window.until == stretch.until.map(it => it.moment())
+spec fn is_asked_for(used: Window, query: WindowQuery) -> Bool {
+  used.since == query.since.map(it => it.moment())
+    and used.until == query.until.map(it => it.moment())
 }
 
 fn match_report(
@@ -84,19 +84,19 @@ fn match_report(
   request: Request,
   id: Str,
   name: TraceName,
-  trial: Trial,
-  stretch: Stretch,
-  wanted: Wanted,
+  timeout_query: TimeoutQuery,
+  window_query: WindowQuery,
+  page_query: PageQuery,
 ) -> reports.Page {
   cached_view(
     caller,
     request,
     id,
     name,
-    trial,
-    stretch,
-    "page {wanted.page}",
-    report => error.found(report.page(wanted.page)),
+    timeout_query,
+    window_query,
+    "page {page_query.page}",
+    report => error.found(report.page(page_query.page)),
   )
 }
 
@@ -105,16 +105,16 @@ fn latency_summary(
   request: Request,
   id: Str,
   name: TraceName,
-  trial: Trial,
-  stretch: Stretch,
+  timeout_query: TimeoutQuery,
+  window_query: WindowQuery,
 ) -> latency.Summary {
   cached_view(
     caller,
     request,
     id,
     name,
-    trial,
-    stretch,
+    timeout_query,
+    window_query,
     "latency",
     report => latency.summarize(report),
   )
@@ -125,24 +125,25 @@ fn download_problems(
   request: Request,
   id: Str,
   name: TraceName,
-  trial: Trial,
-  stretch: Stretch,
+  timeout_query: TimeoutQuery,
+  window_query: WindowQuery,
 ) -> Response {
   claim before reports.report_on(_, used) {
     any access.viewer_for(_, _, checked) returned viewer {
-      checked == id and is_in_force(used, trial, viewer.investigation)
+      checked == id and is_in_force(used, timeout_query, viewer.investigation)
     }
   }
 
-  claim before problem_sheet.sheet_of(report) { is_asked_for(report.window, stretch) }
+  claim before problem_sheet.sheet_of(report) { is_asked_for(report.window, window_query) }
 
   (messages, timeout_ms) = database.read(request, state => {
     viewer = access.viewer_for(state, caller, id)
-    (viewer.messages(state, name), trial.timeout_for(viewer.investigation))
+    (viewer.messages(state, name), timeout_query.timeout_for(viewer.investigation))
   })
 
   request.compute(() => {
-    sheet = problem_sheet.sheet_of(reports.report_within(messages, timeout_ms, stretch.window()))
+    sheet =
+      problem_sheet.sheet_of(reports.report_within(messages, timeout_ms, window_query.window()))
     sheets.download("{name.trim_suffix(".csv")}-problems.csv", sheet)
   })
 }
@@ -158,20 +159,20 @@ fn cached_view<T: Json + Copy + Owned>(
   request: Request,
   id: Str,
   name: TraceName,
-  trial: Trial,
-  stretch: Stretch,
+  timeout_query: TimeoutQuery,
+  window_query: WindowQuery,
   view: Str,
   make_view: pure fn(Report) -> T fails error.Error,
 ) -> T {
   claim before cached.any_answer(_, _, _, _) { access.viewer_for(_, caller, id) returned _ }
   claim before reports.report_on(_, used) {
     any access.viewer_for(_, _, checked) returned viewer {
-      checked == id and is_in_force(used, trial, viewer.investigation)
+      checked == id and is_in_force(used, timeout_query, viewer.investigation)
     }
   }
 
-  claim before reports.report_within(_, _, used) { is_asked_for(used, stretch) }
-  claim before cached.any_answer<CacheKey>(_, _, key, _) { is_asked_for(key.window, stretch) }
+  claim before reports.report_within(_, _, used) { is_asked_for(used, window_query) }
+  claim before cached.any_answer<CacheKey>(_, _, key, _) { is_asked_for(key.window, window_query) }
 
   // The key and the messages come from one snapshot. Otherwise an upload between the two reads
   // would put the new trace's report under the old one's key.
@@ -180,10 +181,10 @@ fn cached_view<T: Json + Copy + Owned>(
   // Access is checked on every request, before the cache is asked.
   (version, timeout_ms) = store.read_state(copy snapshot, state => {
     viewer = access.viewer_for(state, caller, id)
-    (viewer.trace(state, name).version, trial.timeout_for(viewer.investigation))
+    (viewer.trace(state, name).version, timeout_query.timeout_for(viewer.investigation))
   })
 
-  window = stretch.window()
+  window = window_query.window()
   key = CacheKey { version, timeout_ms, window, view }
   cached.any_answer("report_views", forever, key, () => {
     messages = store.read_state(copy snapshot, state => {

@@ -4,6 +4,7 @@ import json { Json }
 import server/http { Created, Reply, Request, Response, SignedIn }
 import server/verbs { Verbs }
 import ./access
+import ./listings { ListQuery }
 import ./state { database, Title }
 import ./timeouts { TimeoutMs }
 
@@ -28,14 +29,11 @@ fn start(caller: SignedIn<Text>, request: Request, new: NewInvestigation) -> Res
   })
 }
 
-pub type PageSize = Int where 1 <= it <= 200
-pub data Wanted is http.Query { from: Text = "", limit: PageSize = 50 }
-
 data Listing { investigations: List<Heading>, next: Text? }
 Listing is Json { writes_null = true }
 
-fn list(caller: SignedIn<Text>, request: Request, wanted: Wanted) -> Listing {
-  page = database.read(request, state => state.titles_for(caller.id, wanted.from, wanted.limit))
+fn list(caller: SignedIn<Text>, request: Request, query: ListQuery) -> Listing {
+  page = database.read(request, state => state.titles_for(caller.id, query.from, query.limit))
   Listing {
     investigations: page.items.map(((id, title)) => Heading { id, title }),
     next: page.next,

@@ -6,7 +6,7 @@ import server/http { Request, Response, SignedIn }
 import server/rules
 import server/verbs { Verbs }
 import ./access
-import ./investigations { Wanted }
+import ./listings { ListQuery }
 import ./state { database, State, sweep_discarded, Trace, TraceName }
 import ./traces
 
@@ -96,10 +96,10 @@ fn upload(
 data Listing { traces: List<Entry>, next: Text? }
 Listing is Json { writes_null = true }
 
-fn list(caller: SignedIn<Text>, request: Request, id: Str, wanted: Wanted) -> Listing {
+fn list(caller: SignedIn<Text>, request: Request, id: Str, query: ListQuery) -> Listing {
   database.read(request, state => {
     viewer = access.viewer_for(state, caller, id)
-    page = state.traces.all().under(id).page(wanted.from, wanted.limit, ((_, name), stored) => {
+    page = state.traces.all().under(id).page(query.from, query.limit, ((_, name), stored) => {
       entry_for(name, try viewer.read(stored))
     })
 

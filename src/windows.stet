@@ -1,4 +1,4 @@
-// The stretch of time that an answer is narrowed to.
+// The span of time that an answer is narrowed to.
 
 // An end that's none is open, so `Window {}` takes in any trace.
 pub data Window { since: Moment? = none, until: Moment? = none }
