@@ -79,6 +79,10 @@ spec fn is_asked_for(used: Window, query: WindowQuery) -> Bool {
     and used.until == query.until.map(it => it.moment())
 }
 
+// The report that a caller wants: that of which trace, with what timeout and in what window. A
+// route reads the two queries apart, since one record would change which bad parameter a 400 names.
+data Subject { id: Str, name: Str, timeout_query: TimeoutQuery, window_query: WindowQuery }
+
 fn match_report(
   caller: SignedIn<Text>,
   request: Request,
@@ -88,16 +92,9 @@ fn match_report(
   window_query: WindowQuery,
   page_query: PageQuery,
 ) -> reports.Page {
-  cached_view(
-    caller,
-    request,
-    id,
-    name,
-    timeout_query,
-    window_query,
-    "page {page_query.page}",
-    report => error.found(report.page(page_query.page)),
-  )
+  subject = Subject { id, name, timeout_query, window_query }
+  number = page_query.page
+  cached_view(caller, request, subject, "page {number}", report => error.found(report.page(number)))
 }
 
 fn latency_summary(
@@ -108,16 +105,8 @@ fn latency_summary(
   timeout_query: TimeoutQuery,
   window_query: WindowQuery,
 ) -> latency.Summary {
-  cached_view(
-    caller,
-    request,
-    id,
-    name,
-    timeout_query,
-    window_query,
-    "latency",
-    report => latency.summarize(report),
-  )
+  subject = Subject { id, name, timeout_query, window_query }
+  cached_view(caller, request, subject, "latency", report => latency.summarize(report))
 }
 
 fn download_problems(
@@ -157,22 +146,23 @@ data CacheKey is Json { version: Text, timeout_ms: TimeoutMs?, window: Window, v
 fn cached_view<T: Json + Copy + Owned>(
   caller: SignedIn<Text>,
   request: Request,
-  id: Str,
-  name: TraceName,
-  timeout_query: TimeoutQuery,
-  window_query: WindowQuery,
+  subject: Subject,
   view: Str,
   make_view: pure fn(Report) -> T fails error.Error,
 ) -> T {
-  claim before cached.any_answer(_, _, _, _) { access.viewer_for(_, caller, id) returned _ }
+  claim before cached.any_answer(_, _, _, _) { access.viewer_for(_, caller, subject.id) returned _ }
   claim before reports.report_on(_, used) {
     any access.viewer_for(_, _, checked) returned viewer {
-      checked == id and is_in_force(used, timeout_query, viewer.investigation)
+      checked == subject.id and is_in_force(used, subject.timeout_query, viewer.investigation)
     }
   }
 
-  claim before reports.report_within(_, _, used) { is_asked_for(used, window_query) }
-  claim before cached.any_answer<CacheKey>(_, _, key, _) { is_asked_for(key.window, window_query) }
+  claim before reports.report_within(_, _, used) { is_asked_for(used, subject.window_query) }
+  claim before cached.any_answer<CacheKey>(_, _, key, _) {
+    is_asked_for(key.window, subject.window_query)
+  }
+
+  Subject { id, name, timeout_query, window_query } = subject
 
   // The key and the messages come from one snapshot. Otherwise an upload between the two reads
   // would put the new trace's report under the old one's key.

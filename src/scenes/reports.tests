@@ -113,6 +113,7 @@ test "of several bad parameters, the timeout is named first, then the window, th
     Team { ann, trace, .. } = team_with_trace("")
     for (query, field) in [
       ("page=0&since=x&timeout_ms=0", "timeout_ms"),
+      ("since=%ff&timeout_ms=0", "timeout_ms"),
       ("page=0&since=x", "since"),
       ("page=0", "page"),
     ] {
