@@ -51,10 +51,14 @@ fn TimeoutQuery.timeout_for(self, investigation: Investigation) -> TimeoutMs? {
   if @timeout_ms is some(asked) { asked.ms } else { investigation.timeout_ms }
 }
 
-spec fn is_in_force(used: TimeoutMs?, query: TimeoutQuery, investigation: Investigation) -> Bool {
-  match query.timeout_ms {
-    some(asked) => used == asked.ms
-    none => used == investigation.timeout_ms
+// Whether `used` is the timeout that was asked for, or else the one that the team check found saved
+// for the investigation `id`.
+spec fn is_in_force(used: TimeoutMs?, query: TimeoutQuery, id: Str) -> Bool {
+  any access.viewer_for(_, _, checked) returned viewer {
+    checked == id and match query.timeout_ms {
+      some(asked) => used == asked.ms
+      none => used == viewer.investigation.timeout_ms
+    }
   }
 }
 
@@ -117,12 +121,7 @@ fn download_problems(
   timeout_query: TimeoutQuery,
   window_query: WindowQuery,
 ) -> Response {
-  claim before reports.report_on(_, used) {
-    any access.viewer_for(_, _, checked) returned viewer {
-      checked == id and is_in_force(used, timeout_query, viewer.investigation)
-    }
-  }
-
+  claim before reports.report_within(_, used, _) { is_in_force(used, timeout_query, id) }
   claim before problem_sheet.sheet_of(report) { is_asked_for(report.window, window_query) }
 
   (messages, timeout_ms) = database.read(request, state => {
@@ -151,10 +150,8 @@ fn cached_view<T: Json + Copy + Owned>(
   make_view: pure fn(Report) -> T fails error.Error,
 ) -> T {
   claim before cached.any_answer(_, _, _, _) { access.viewer_for(_, caller, subject.id) returned _ }
-  claim before reports.report_on(_, used) {
-    any access.viewer_for(_, _, checked) returned viewer {
-      checked == subject.id and is_in_force(used, subject.timeout_query, viewer.investigation)
-    }
+  claim before reports.report_within(_, used, _) {
+    is_in_force(used, subject.timeout_query, subject.id)
   }
 
   claim before reports.report_within(_, _, used) { is_asked_for(used, subject.window_query) }

@@ -50,7 +50,8 @@ claim never uses attachments.send except [uploads.download]
 // `cached_view` claims that it checks the caller before it asks the cache. No other code asks it.
 claim never uses cached.any_answer except [findings.cached_view]
 
-// Every report is narrowed to a window, and findings.stet claims that it's the one asked for.
+// Every report comes from `report_within`, and findings.stet claims that it's given the timeout and
+// the window that were asked for.
 claim never uses reports.report_on except [reports.report_within]
 
 // `upload` claims that it tests a request's conditions as it stores a trace. No other code stores
