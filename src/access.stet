@@ -19,7 +19,7 @@ pub fn viewer_for(state: State, caller: http.SignedIn<Text>, id: Str) -> Viewer 
   Viewer { investigation, member: caller.id, reader: private_rows.read_as(id) }
 }
 
-// The same inside a change, for the member that the rules in state.stet will judge it by.
+// The same inside a change, for the member that `State.rules` will judge it by.
 pub fn writer_for(state: State, tx: Tx, id: Str) -> Viewer {
   claim succeeds == state.is_on_team(tx.user_id, id)
   claim if succeeds { result.reader.owner == id }

@@ -1,4 +1,5 @@
-// The stored data, and the rules that every change to it has to follow.
+// The stored data, and the edits that can be made to it. state_rules.stet has the rules that every
+// change has to follow.
 import server/attachments
 import server/jobs
 import server/private_rows { Private }
@@ -7,7 +8,7 @@ import server/store
 import ./timeouts { TimeoutMs }
 import ./traces { Message }
 
-part proofs/state
+part state_rules, proofs/state
 
 pub type Title = Text where 1 <= it.char_count() <= 200
 
@@ -348,141 +349,5 @@ spec fn State.keeps_teams_of(self, before: State, tx: Tx) -> Bool {
         and any member in investigation.teammates { tx.members.get(member) is not none } {
       @investigations.row(id) is not none
     }
-  }
-}
-
-pub State is saved_state.Stored {
-  keeps_members = true
-  keeps_files = true
-
-  // This runs after every change, whichever route made it. If a rule is broken, nothing is saved.
-  fn rules(before: State, after: State, edit tx: Tx) {
-    // A new table won't compile until it's listed here.
-    State { investigations, traces, batches, discarded } = after
-
-    by_lead = investigations.all_changes(before.investigations, (_, was, now) => {
-      may_change(tx.user_id, was, now)
-    })
-
-    kept_by_lead =
-      tx.keeps_rule("only its lead changes an investigation, except to leave it", by_lead)
-    proved require kept_by_lead
-
-    by_team = traces.all_changes(before.traces, ((id, _), _, now) => {
-      before.investigation_for(tx.user_id, id) is not none and (now is none or now?.owner == id)
-    })
-
-    kept_by_team = tx.keeps_rule("only its team changes an investigation's traces", by_team)
-    proved require kept_by_team
-
-    none_left = investigations.all_changes(before.investigations, (id, _, now) => {
-      now is not none or traces.count_under(id) == 0
-    })
-
-    kept_none_left = tx.keeps_rule("an investigation's traces are deleted with it", none_left)
-    proved require kept_none_left
-
-    spares_teams = investigations.all_changes(before.investigations, (_, was, now) => {
-      (some(deleted), none) = (was, now) else return true
-      tx.members.get(deleted.lead) is not none
-        or deleted.teammates.all(member => tx.members.get(member) is none)
-    })
-
-    tx.guard_rule("an investigation that has a teammate outlasts its lead's account", spares_teams)
-
-    // The cache goes by version, so a trace that changed and kept its version would be stale there.
-    new_version = traces.all_changes(before.traces, (_, _, now) => {
-      stored = now else return true
-      trace = stored.read(private_rows.read_as(stored.owner)) else return false
-      not before.is_live(trace.version)
-        and after.count_traces_with(trace.version) == 1
-        and not discarded.has(trace.version)
-    })
-
-    tx.guard_rule("a trace that changes gets a version of its own", new_version)
-
-    is_whole = traces.all_changes(before.traces, (_, _, now) => {
-      stored = now else return true
-      trace = stored.read(private_rows.read_as(stored.owner)) else return false
-      batches.count_under(trace.version) == trace.batch_count()
-    })
-
-    kept_is_whole = tx.keeps_rule("a trace is saved with all of its batches", is_whole)
-    proved require kept_is_whole
-
-    untouched = batches.all_changes(before.batches, ((version, _), _, now) => {
-      if now is none {
-        not after.is_live(version)
-      } else {
-        after.is_live(version) and not before.is_live(version)
-      }
-    })
-
-    tx.guard_rule(
-      "a batch arrives with its trace, and is left alone while that's stored",
-      untouched,
-    )
-
-    only_dead = discarded.all_changes(before.discarded, (version, _, now) => {
-      now is none or not after.is_live(version)
-    })
-
-    tx.guard_rule("a stored trace's version is never discarded", only_dead)
-
-    is_queued = traces.all_changes(before.traces, (_, was, _) => {
-      stored = was else return true
-      trace = stored.read(private_rows.read_as(stored.owner)) else return false
-      discarded.has(trace.version)
-    })
-
-    is_swept = discarded.all_changes(before.discarded, (version, _, now) => {
-      now is not none or batches.count_under(version) == 0
-    })
-
-    tx.guard_rule(
-      "a removed trace's version is discarded until its batches are gone",
-      is_queued and is_swept,
-    )
-
-    // These rules are proved too, from a fact about rows that the change may not have read.
-    if not tx.skips_proof {
-      proved require if before.is_valid() { after.is_valid() }
-      proved require if before.is_valid() { new_version }
-      proved require if before.is_valid() { untouched }
-      proved require if before.is_valid() { only_dead }
-      proved require if before.is_valid() { is_queued and is_swept }
-    }
-
-    var edits = 0
-    is_small = investigations.all_changes(before.investigations, (_, _, _) => {
-      edits += 1
-      edits <= max_edits_per_change
-    })
-
-    tx.guard_rule("a change edits at most 100 investigations", is_small)
-
-    tx.guard_rule(
-      "a member leads at most 1,000 investigations",
-      investigations.count_by(it => it.lead, tx.user_id) <= 1_000,
-      message: "You lead too many investigations.",
-    )
-
-    tx.guard_rule(
-      "a lead has at most 100 teammates in an investigation",
-      investigations.all_new_values(before.investigations, it => it.teammates.size, n => n <= 100),
-      message: "The team is full.",
-    )
-  }
-}
-
-// `was` is none for a new investigation, and `now` is none for one that's deleted.
-fn may_change(member: Str, was: Investigation?, now: Investigation?) -> Bool {
-  match (was, now) {
-    (some(first), some(second)) if first.lead == member => second.lead == member
-    (some(first), some(second)) => {
-      second == Investigation { ..first, teammates: first.teammates.filter(it => it != member) }
-    }
-    (some(only), none) | (none, some(only)) => only.lead == member
-    (none, none) => true
   }
 }

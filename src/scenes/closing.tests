@@ -146,7 +146,7 @@ test "what a member leads alone goes with their account, but their uploads to a 
   })
 }
 
-// A rule in state.stet stops any change that edits over 100 investigations.
+// `State.rules` stops any change that edits over 100 investigations.
 test "a closed account is cleaned up, however many teams it's on" with scenarios {
   set_time_limit(2m)
   (led, joined) = each((101, 1), (1, 101))
