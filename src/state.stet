@@ -301,15 +301,21 @@ fn State.sweep(edit self, edit _tx: Tx, version: Str) {
 }
 
 // Does one change's share of cleaning up after a removed member, who is the one that `tx` is for.
-// What they led alone is deleted first, and then they're taken off other teams. Returns false if
-// there was nothing left to do.
+// Returns false if there was nothing left to do.
 pub fn State.clean_up_member(edit self, tx: Tx) -> Bool {
   claim @keeps_teams_of(old self, tx)
 
   // A new table won't compile until it's listed here.
   State { investigations: _, traces: _, batches: _, discarded: _ } = self
 
-  // An earlier release let a lead close their account while they had teammates.
+  // Their own traces go first, so that those don't wait for the teams that others put them on.
+  @remove_some_led_alone(tx) or @leave_some_teams(tx)
+}
+
+// Deletes some of the investigations that the member leads alone, and returns whether it found any.
+// One that has a teammate is skipped, so its team keeps it, with no lead. That can only come from
+// an earlier release, which let a lead close their account while they had teammates.
+fn State.remove_some_led_alone(edit self, tx: Tx) -> Bool {
   var led = @investigations.all_with_key(it => it.lead, tx.user_id).keys()
   led.retain(id => @investigations.get(id)?.has_teammate(tx) == false)
   led.truncate(max_edits_per_change)
@@ -331,8 +337,11 @@ pub fn State.clean_up_member(edit self, tx: Tx) -> Bool {
     @remove_investigation(tx, id)
   }
 
-  if not led.is_empty() { return true }
+  not led.is_empty()
+}
 
+// Takes the member off some of the teams that others lead, and returns whether it found any.
+fn State.leave_some_teams(edit self, tx: Tx) -> Bool {
   on_team = @investigations.all_with_key(it => it.team, tx.user_id)
   joined = on_team.page<Text>("", max_edits_per_change, (id, investigation) => {
     if investigation.lead == tx.user_id { none } else { id }
