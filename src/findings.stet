@@ -11,7 +11,8 @@ import server/verbs { Verbs }
 import ./access
 import ./latency
 import ./problem_sheet
-import ./reports { PageNumber, Report }
+import ./report_pages { Page, PageNumber, page_of }
+import ./reports { Report }
 import ./state { database, Investigation, TraceName }
 import ./timeouts { TimeoutMs }
 import ./windows { Window }
@@ -95,10 +96,11 @@ fn match_report(
   timeout_query: TimeoutQuery,
   window_query: WindowQuery,
   page_query: PageQuery,
-) -> reports.Page {
+) -> Page {
   subject = Subject { id, name, timeout_query, window_query }
-  number = page_query.page
-  cached_view(caller, request, subject, "page {number}", report => error.found(report.page(number)))
+  cached_view(caller, request, subject, "page {page_query.page}", report => {
+    error.found(page_of(report, page_query.page))
+  })
 }
 
 fn latency_summary(

@@ -1,10 +1,14 @@
 // Traces for the other tests.
+import ./timeouts { TimeoutMs }
 import ./traces { Direction, Message }
 import ./windows { Window }
 
 // There are only three IDs, so that generated messages often share one.
 pub type SampleId = a | b | c
 pub data Step { direction: Direction, id: SampleId, micros: u16 }
+
+// Generated steps are up to 65 ms apart, so these time out none of them, some, and most.
+pub fn each_timeout() -> TimeoutMs? { each(none, 30, 1) }
 
 // The first message is on line 2, as it would be below a header.
 pub fn messages_of(steps: [Step]) -> List<Message> {
