@@ -1,4 +1,5 @@
-// What `report_within` is proved to return. These rules share no code with windows.stet.
+// What `report_within` is proved to return. These rules share no code with narrowing.stet or
+// windows.stet.
 part of reports
 
 spec fn is_within(timestamp: Moment, window: Window) -> Bool {
