@@ -236,9 +236,3 @@ spec fn Report.accounts_for(self, messages: [Message]) -> Bool {
 spec fn is_exactly_one(first: Bool, second: Bool, third: Bool) -> Bool {
   if first { not second and not third } else { second != third }
 }
-
-spec fn is_ascending(lines: [Int]) -> Bool {
-  every later in 0..lines.size {
-    every earlier in 0..later { lines[earlier] < lines[later] }
-  }
-}

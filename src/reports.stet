@@ -72,15 +72,34 @@ pub fn report_on(messages: [Message], timeout_ms: TimeoutMs?) -> Report {
   expiries = timeouts.expiries(messages, timeout_ms)
   outcomes = matching.match_messages(messages, expiries)
   prove is_matched(messages, timeout_ms, expiries, outcomes)
+
+  // A request is listed at its own line, so the other lists have to know which are answered later.
   var report = Report { timeout_ms }
+  is_answered = report.add_pairs(messages, outcomes)
+  report.add_problems(messages, expiries, outcomes, is_answered)
+  proof same_messages_are_flagged(report, messages, expiries, outcomes)
+  report.add_unanswered(messages, expiries, is_answered)
+
+  proof pairs_keep_rules(report, messages, expiries, outcomes)
+  proof problems_keep_rules(report, messages, expiries, outcomes)
+  proof timeouts_keep_rules(report, messages, expiries, outcomes)
+  proof marks_keep_rule(report, messages, expiries, outcomes)
+  proof nothing_goes_missing(report, messages, expiries, outcomes)
+  report
+}
+
+// Lists each response that answers a request. Returns, for each message, whether it was answered.
+fn Report.add_pairs(edit self, messages: [Message], outcomes: [Outcome]) -> List<Bool> {
+  proved require @pairs.is_empty(), points_back(messages, outcomes)
+
+  claim lists_pairs(@pairs, messages, outcomes, messages.size)
+  claim @marks_answered(result, messages)
+
   var is_answered = List.filled(messages.size, false)
   var shares_id = List.filled(messages.size, false)
   for at, message in messages {
-    invariant lists_pairs(report.pairs, messages, outcomes, at)
-    invariant is_answered.size == messages.size and every request in 0..messages.size {
-      is_answered[request] == report.is_answered(messages[request])
-    }
-
+    invariant lists_pairs(@pairs, messages, outcomes, at)
+    invariant @marks_answered(is_answered, messages)
     invariant marks_reuses(shares_id, outcomes, at)
 
     match outcomes[at] {
@@ -92,57 +111,74 @@ pub fn report_on(messages: [Message], timeout_ms: TimeoutMs?) -> Report {
       }
       :answers(request) => {
         is_answered[request] = true
-        report.pairs.push(pair(messages[request], message, shares_id[request]))
+        @pairs.push(pair(messages[request], message, shares_id[request]))
       }
     }
   }
+
+  is_answered
+}
+
+// Lists the reuses, the orphans, and the requests whose time ran out before any answer.
+fn Report.add_problems(
+  edit self,
+  messages: [Message],
+  expiries: [Size],
+  outcomes: [Outcome],
+  is_answered: [Bool],
+) {
+  proved require @problems.is_empty(), is_matched(messages, @timeout_ms, expiries, outcomes)
+  proved require lists_pairs(@pairs, messages, outcomes, messages.size),
+    @marks_answered(is_answered, messages)
+
+  claim lists_problems(@problems, messages, expiries, outcomes, messages.size)
+  claim @lists_problems_in_order()
 
   prove every at in 0..messages.size {
     (messages[at].direction is :request and not is_answered[at])
       == matching.is_unanswered(messages, outcomes, at, messages.size)
   }
 
-  // A request is listed at its own line, so this has to know which ones are answered later.
   for at, message in messages {
-    invariant lists_problems(report.problems, messages, expiries, outcomes, at)
+    invariant lists_problems(@problems, messages, expiries, outcomes, at)
+    invariant @lists_problems_in_order()
 
     match outcomes[at] {
       :opens | :answers(_) => {}
       :reuses(oldest) => {
-        report.problems.push(problem(:reused_id, message, open_request: place_of(messages[oldest])))
+        @problems.push(problem(:reused_id, message, open_request: place_of(messages[oldest])))
       }
-      :orphan => report.problems.push(problem(:orphan_response, message))
+      :orphan => @problems.push(problem(:orphan_response, message))
       :late(request) => {
-        report.problems.push(
-          problem(:orphan_response, message, late_for: place_of(messages[request]))
-        )
+        @problems.push(problem(:orphan_response, message, late_for: place_of(messages[request])))
       }
     }
 
     if message.direction is :request and not is_answered[at] and expiries[at] < messages.size {
-      report.problems.push(problem(:timed_out, message))
+      @problems.push(problem(:timed_out, message))
     }
   }
+}
+
+// Lists the requests that are still open when the trace ends.
+fn Report.add_unanswered(edit self, messages: [Message], expiries: [Size], is_answered: [Bool]) {
+  proved require @unanswered.is_empty(), @marks_answered(is_answered, messages)
+  proved require @flags_expired(messages, expiries)
+
+  claim @lists_unanswered(messages)
 
   for at, message in messages {
-    invariant report.lists_unanswered(messages[..at])
+    invariant @lists_unanswered(messages[..at])
 
     if message.direction is :response or is_answered[at] or expiries[at] < messages.size {
       continue
     }
 
-    report.unanswered.push(Unanswered {
+    @unanswered.push(Unanswered {
       transaction_id: message.transaction_id,
       request: place_of(message),
     })
   }
-
-  proof pairs_keep_rules(report, messages, expiries, outcomes)
-  proof problems_keep_rules(report, messages, expiries, outcomes)
-  proof timeouts_keep_rules(report, messages, expiries, outcomes)
-  proof marks_keep_rule(report, messages, expiries, outcomes)
-  proof nothing_goes_missing(report, messages, expiries, outcomes)
-  report
 }
 
 // A pair has no latency if the capture's clock went back between its messages.

@@ -15,6 +15,14 @@ spec fn is_matched(
     }
 }
 
+// Whether the lines go up, and each answer or reuse is of an earlier message.
+spec fn points_back(messages: [Message], outcomes: [Outcome]) -> Bool {
+  outcomes.size == messages.size and every at in 0..messages.size {
+    (if outcomes[at] is :answers(earlier) | :reuses(earlier) { earlier < at })
+      and every i in 0..at { messages[i].line < messages[at].line }
+  }
+}
+
 spec fn is_pair_at(pair: Pair, messages: [Message], outcomes: [Outcome], at: Int) -> Bool {
   0 <= at < min(messages.size, outcomes.size)
     and outcomes[at] is :answers(request)
@@ -35,6 +43,17 @@ spec fn lists_pairs(pairs: [Pair], messages: [Message], outcomes: [Outcome], end
       }
     }
     and is_ascending(pairs.map(it => it.response.line))
+}
+
+spec fn is_ascending(lines: [Int]) -> Bool {
+  every later in 0..lines.size {
+    every earlier in 0..later { lines[earlier] < lines[later] }
+  }
+}
+
+spec fn Report.marks_answered(self, marks: [Bool], messages: [Message]) -> Bool {
+  marks.size == messages.size
+    and every at in 0..messages.size { marks[at] == @is_answered(messages[at]) }
 }
 
 proof fn same_lines_are_too_late(
@@ -151,6 +170,15 @@ spec fn lists_problems(
         }
       }
     }
+}
+
+// Whether a request that isn't answered is flagged as timed out exactly when it expires.
+spec fn Report.flags_expired(self, messages: [Message], expiries: [Size]) -> Bool {
+  expiries.size == messages.size and every at, message in messages {
+    if message.direction is :request and not @is_answered(message) {
+      @flags(message, :timed_out) == (expiries[at] < messages.size)
+    }
+  }
 }
 
 proof fn same_messages_are_flagged(
