@@ -5,7 +5,7 @@ import io
 import settings
 import tasks
 import web
-import /test/built { ensure, header, investigate, max_trace_bytes, put, sign_up }
+import /test/built { ensure, header, investigate, padded_to_limit, put, sign_up }
 
 fn time_download(api: web.Client, trace: Url, file: Str) -> Duration {
   started = Clock.monotonic()
@@ -42,13 +42,13 @@ fn check_other_teams() {
   ensure_as_fast(before, after, "others stored 20,000 traces")
 }
 
-// These all have the same size, and different bytes.
-fn largest_trace(number: Int) -> Text {
-  "{header}2027-01-07T08:00:00Z,request,{number}\n".pad_end(max_trace_bytes, '\n')
+// These all have the largest size, and different bytes.
+fn numbered_trace(number: Int) -> Text {
+  padded_to_limit("{header}2027-01-07T08:00:00Z,request,{number}\n")
 }
 
 fn time_largest(api: web.Client, id: Str) -> List<Duration> {
-  List.filled_by(100, n => time_download(api, "/investigations/{id}/traces/{n}", largest_trace(n)))
+  List.filled_by(100, n => time_download(api, "/investigations/{id}/traces/{n}", numbered_trace(n)))
 }
 
 // Stops the server, and starts it on a copy of its data, in which every file has a new date.
@@ -69,7 +69,7 @@ fn main() {
   bo = sign_up("bo")
   id = investigate(bo)
   for n in 0..100 {
-    _ = bo.request("/investigations/{id}/traces/{n}", put(largest_trace(n)))
+    _ = bo.request("/investigations/{id}/traces/{n}", put(numbered_trace(n)))
   }
 
   before = time_largest(bo, id)

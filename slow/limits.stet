@@ -2,7 +2,9 @@
 import exec
 import tasks
 import web
-import /test/built { add_teammate, ensure, header, investigate, max_trace_bytes, put, sign_up }
+import /test/built {
+  add_teammate, ensure, header, investigate, max_trace_bytes, padded_to_limit, put, sign_up,
+}
 
 // Fills one of a new lead's investigations with `count` copies of `file`, the most that fit. One
 // more upload then gets the status `refusal`, even from a teammate in another investigation.
@@ -28,6 +30,6 @@ fn check_limit(name: Str, file: Str, count: Int, refusal: Int) {
 fn main() {
   server = built.start(shows_log: false)
   check_limit("ann", header, 5_000, 507)
-  check_limit("bo", header.pad_end(max_trace_bytes, '\n'), (1 << 30) / max_trace_bytes, 403)
+  check_limit("bo", padded_to_limit(header), (1 << 30) / max_trace_bytes, 403)
   _ = exec.stop(server, :kill, 0s)
 }

@@ -15,6 +15,9 @@ const password = "a long password"
 pub const max_trace_bytes = 10 << 20
 pub const header = "timestamp,direction,transaction_id\n"
 
+// Adds empty lines to `file` until it's exactly as large as a trace may be.
+pub fn padded_to_limit(file: Str) -> Text { file.pad_end(max_trace_bytes, '\n') }
+
 // Starts the server, and waits until it says that it's ready. Its log has a line for each write, so
 // a script that makes thousands leaves it out.
 pub fn start(shows_log: Bool) -> exec.Child {
