@@ -1,21 +1,31 @@
 # Transaction ID matcher
 
-An HTTP service for teams who debug a request-response protocol. Upload a signal trace, and it
-pairs each response with the request that it answers, shows each pair's latency, and flags reused
-IDs, orphan responses and requests that timed out.
+This is an HTTP service for engineers who debug a request-response protocol. You upload a trace,
+which is a CSV file of captured messages, and the service pairs each response with the request that
+it answers. It shows how long each pair took, and it flags three kinds of problem:
+- A **reused ID** is a request whose transaction ID was still waiting for an earlier response.
+- An **orphan response** is one that no open request explains.
+- A **timed-out request** wasn't answered within a timeout that you choose.
+
+Each trace belongs to an investigation. Whoever starts an investigation is its lead, and can add
+teammates. Only that team can see its traces.
 
 ## Running it
+Build the server and start it:
+
     stet build
     tmp/main
 
-It listens on http://127.0.0.1:8080 and keeps its data in data/. `HOST`, `PORT` and `DATA` change
-those. It needs about 512 MB of memory to take several of the largest traces at once. Then, in
-another shell:
+It listens on http://127.0.0.1:8080 and keeps its data in data/. The environment variables `HOST`,
+`PORT` and `DATA` change those. It needs about 512 MB of memory to take several of the largest
+traces at once.
+
+In another shell, sign up, start an investigation and upload a trace. This needs curl 7.82 or later.
 
     S=http://127.0.0.1:8080
     TOKEN=$(curl -s $S/join --json '{"name": "ann", "password": "a long password"}' |
       sed 's/.*"token":"\([^"]*\)".*/\1/')
-    api() { curl -s -H "Authorization: Bearer $TOKEN" "$@"; }
+    api() { curl -s -w '\n' -H "Authorization: Bearer $TOKEN" "$@"; }
     ID=$(api $S/investigations --json '{"title": "Dropped calls"}' | cut -d'"' -f4)
 
     TRACE=$S/investigations/$ID/traces/site4.csv
@@ -27,16 +37,46 @@ another shell:
     2027-01-07T08:00:00.040Z,response,17
     2027-01-07T08:00:00.050Z,response,99'
 
+To upload a file of your own, write `--data-binary @site4.csv`. If Ann has signed up already, use
+`/login` in place of `/join`. Now ask for the match report:
+
     api $TRACE/report
+
+The answer is JSON. It names each message by its line in the file, where the header is line 1, and
+gives latencies in microseconds. Its three lists have these entries:
+
+| List | Entry | What it means |
+|-|-|-|
+| `pairs` | ID 18, lines 3 and 4, `latency_us` 15000 | This request was answered in 15 ms. |
+| `pairs` | ID 17, lines 2 and 6, `latency_us` 40000, `ambiguous` | Two requests with this ID were open. The response went to the older one, but may belong to the other. |
+| `problems` | `reused_id` on line 5 | ID 17 was sent again while its `open_request`, on line 2, was still waiting. |
+| `problems` | `orphan_response` on line 7 | No request with ID 99 was open. |
+| `unanswered` | ID 17 on line 5 | This request was still open when the trace ended. |
+
+Next, ask for the latency figures, and for the sheet that you'd send to a vendor:
+
     api $TRACE/latency
     api $TRACE/problems.csv
 
-    api -X PUT $S/investigations/$ID/timeout --json '{"timeout_ms": 20}'
-    api $TRACE/report                      # the request on line 2 has now timed out
-    api "$TRACE/latency?timeout_ms=none"   # the figures as they were
+The figures under `all` cover both pairs, so their `mean_us` is 27500. Those under `unambiguous`
+leave out the doubtful pair, so theirs is 15000. The sheet is a CSV file with a row for each of the
+two problems.
 
-    # Just the traffic from 20 ms up to 45 ms.
+Suppose that the protocol gives up on a request after 20 ms. Save that as the investigation's
+timeout, and ask again:
+
+    api -X PUT $S/investigations/$ID/timeout --json '{"timeout_ms": 20}'
+    api $TRACE/report
+
+The request on line 2 is now a problem of kind `timed_out`. So line 5 is no longer a reuse, and it's
+paired with line 6, with a latency of 10 ms.
+
+Finally, look at just the traffic from 20 ms up to 45 ms:
+
     api "$TRACE/report?since=2027-01-07T08:00:00.020Z&until=2027-01-07T08:00:00.045Z"
+
+This leaves out the orphan, which came at 50 ms. It still shows the timeout, because that request's
+time ran out at 20 ms.
 
 ## Traces
 A trace is a UTF-8 CSV file of up to 10 MiB, with one message on each line, in the order of capture.
@@ -62,6 +102,7 @@ investigation's team, and anyone else gets 404.
 | `POST /join`, `POST /login` | Takes a `name` and a `password`, and returns a `token` |
 | `POST /logout` | Ends the session |
 | `DELETE /me` | Takes the `password`, and closes the account |
+| `GET /healthz` | Answers 200 while the server is up |
 | `POST /investigations` | Starts one with a `title`. You are its lead |
 | `GET /investigations` | Lists those that you're on. Pass its `next` as `?from=` for more |
 | `GET`, `DELETE /investigations/:id` | Shows its title, team and `timeout_ms`, or deletes it (lead only) |
@@ -74,11 +115,12 @@ investigation's team, and anyone else gets 404.
 | `GET …/traces/:name/problems.csv` | The orphans, reused IDs and timed-out requests, as a sheet |
 
 A report has `totals`, and three lists: `pairs`, `problems`, and the requests that were left
-`unanswered`. It names each message by its line in the file. A page has up to 5,000 of each list,
-`pages` says how many there are, and `?page=2` asks for the second. Latencies are in microseconds.
+`unanswered`. A page has up to 5,000 of each list, `pages` says how many there are, and `?page=2`
+asks for the second. The sheet has just the `problems`, so an unanswered request isn't on it.
 
-If several requests with one ID are open, a response goes to the oldest, and their pairs are marked
-`ambiguous`. The latency figures are given for `all` pairs, and for the `unambiguous` ones alone.
+A request that reuses an ID is open like any other. If several with one ID are open, a response goes
+to the oldest, and their pairs are marked `ambiguous`. The latency figures are given for `all`
+pairs, and for the `unambiguous` ones alone.
 
 ## Replacing a trace
 An upload to a name that's in use replaces that trace for good, and the last upload wins. To prevent
@@ -131,7 +173,7 @@ with its ID is a request, `late_for` shows that one, as do the sheet's `late_for
 **A late response that comes after its ID's next request is taken for that request's,** since
 nothing in the trace tells them apart. That pair's latency is then too short.
 
-## Looking at one stretch
+## Looking at a window of time
 To narrow the report, the latency or the sheet to the time that matters, anyone on the team can add
 `?since=`, `?until=` or both. Each is a time as a trace has it. **Send a `+` in one as `%2B`,** as
 in `?since=2027-01-07T09:00:01%2B01:00`. A value that's empty or isn't such a time gets 400, and so
