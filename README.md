@@ -195,6 +195,19 @@ The whole trace is still matched, so a window's edges make no orphans and hide n
 - **A request that was sent before the window, and left unanswered, isn't shown in it.** Give a
   timeout to see the calls that were lost.
 
+## Known limits
+- A capture that's cut short in its last ID is accepted, and can give a false orphan.
+- `curl -d` strips a file's line endings, and an upload's `Content-Range` is ignored. Either can
+  replace a trace with less than you meant, so send the whole file with `--data-binary`.
+- A report's pages can come from different uploads, if the trace is replaced while you read them.
+- A misspelt parameter, such as `?Since=`, is ignored.
+- The sheet can put a `'` inside an ID, so that a spreadsheet won't run it. `a;-b` becomes `a;'-b`.
+- A download can get 503 while its trace is being replaced.
+- Several downloads at once of the largest sheet can fail with 512 MB of memory.
+- A password can't be changed, and anyone may take a closed account's name.
+- A deleted trace's IDs stay on the disk for a while.
+- Nothing limits what all accounts store together.
+
 ## What's proved, and what's tested
 The proofs are about calls that return. They trust sign-in and the store.
 
