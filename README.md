@@ -209,104 +209,65 @@ The whole trace is still matched, so a window's edges make no orphans and hide n
 - Nothing limits what all accounts store together.
 
 ## What's proved, and what's tested
-The proofs are about calls that return. They trust sign-in and the store.
+The proofs hold for every input, but only for calls that return. They trust sign-in and the
+libraries that store the data and send files. Those about a report start after the CSV is read, and
+stop before the JSON or the sheet is written.
 
-**Proved of the whole trace's report,** for every list of messages, with any timeout or none
-(src/report_rules.stet):
-- A response answers at most one request, and a request is answered at most once.
-- A response is paired with the oldest open request that has its ID, which comes before it.
-- A response is an orphan exactly when no request with its ID is open.
-- A request is flagged as a reuse exactly when an earlier one with its ID is still open.
-- A request times out exactly when a later line is more than the timeout after it, and it wasn't
-  answered before that line.
-- Every request is exactly one of paired, timed out or `unanswered`, so no message goes missing.
-- An orphan has a `late_for` exactly when the previous message with its ID is a request. It shows
-  that request, which has timed out.
-- Each entry shows its own messages' ID, lines and timestamps, and the lists are in trace order.
-- A pair's latency is the time between its two messages. It's never negative or over the timeout,
-  and is missing exactly when the response has the earlier timestamp.
-- A pair is `ambiguous` exactly when its request was ever open together with another of its ID.
+### Proved
+- **Matching** (src/report_rules.stet). Each response is paired with the oldest open request that
+  has its ID, which comes before it, and is an orphan exactly when there's none. No message is in
+  two pairs, and every request is exactly one of paired, timed out or unanswered. Reuses, timeouts,
+  `late_for` and `ambiguous` are marked exactly as described above.
+- **Entries and figures.** Each entry shows its own messages, in trace order. A latency is the time
+  between its two messages, and is never negative or over the timeout. A report's pages, totals and
+  latency figures are right for its entries.
+- **Windows** (src/window_rules.stet). A narrowed report has exactly the entries described above,
+  unchanged. It hides no message in the window, and no pair or timed-out request whose time was
+  running at any moment of it.
+- **The timeout and the window.** The sheet is worked out with those that were asked for, or else
+  with the saved timeout. So are the report and the figures, once their routes have passed them on.
+- **Who can read.** A trace can be read from the store only for its team, and the cache is asked
+  only after the team check. That check refuses an outsider in the same way whatever is stored. A
+  download asks the library for just the named trace's file, and the service's own code opens none.
+- **Who can write.** Only its team changes an investigation's traces, which are deleted with it.
+  Only its lead changes the investigation itself, apart from a teammate who leaves. An upload is
+  stored only if its conditions passed their check at that moment. The cleanup after a closed
+  account deletes no investigation that has a teammate.
+- **Storage** (src/state_rules.stet). A trace's messages are all stored, stay unchanged, and are
+  read back in order. Each upload gets a version that no stored trace has. A removed trace's
+  messages stay queued for erasing until they're gone, and a stored trace's are never queued. This
+  assumes that the saved data starts out sound, which is proved of a new store and after every
+  change, but isn't checked of data that an earlier release saved.
 
-**Proved of a narrowed report,** for any window too (src/window_rules.stet):
-- It has just those of the whole report's entries that are in the window, unchanged and in order.
-- It leaves out no message in the window, and no pair that was waiting at any moment of it.
-- It leaves out no timed-out request whose time was running at any moment of the window.
-- Each of its entries has a message in the window, or is a pair that waited through it, or is a
-  timed-out request from before it whose time ran out at or after `since`.
-- It flags a message exactly when the whole report does, and that's in the window or is such a
-  timed-out request.
-- A window that takes in the whole trace changes nothing but `since` and `until`.
-
-**Proved of both kinds of report:**
-- Each page has the next part of each list, and the report's totals, timeout and window.
-- The latency figures are the least, the mean, the percentiles and the greatest of the report's
-  latencies. They come with its timeout, its window and its count of timed-out requests.
-
-These proofs start after the CSV is read, and stop before the JSON or the sheet is written.
-
-**Proved of the timeout and the window that an answer goes by:**
-- The sheet is worked out with the window that was asked for, and with the timeout that was asked
-  for, or else the saved one.
-- So are the report and the latency figures, once their routes have passed on what was asked for.
-  That those two routes pass it on unchanged is only tested.
-
-**Proved of who can read a trace:**
-- Its file and messages can be read from the store only for someone on its investigation's team.
-- A download asks the library to send just the file that's saved for the trace that was named. The
-  service's own code opens no file, and lists no folder.
-- The cache of reports is asked only after the caller has passed the team check.
-- That check refuses an outsider in the same way whatever is stored, even if there's no such
-  investigation.
-
-**Proved of every change to the saved data,** and also checked as the server runs:
-- Only its team changes an investigation's traces, and they are deleted with it.
-- Only its lead changes an investigation, including its timeout, apart from a teammate who leaves.
-- A trace's messages are stored in batches. It's saved with the right number of batches, and none is
-  added, altered or dropped for as long as the trace is stored.
-- A new or replaced trace gets a version that no trace had just before.
-- A deleted or replaced trace's messages stay queued for erasing until they're gone. A stored
-  trace's are never queued.
-
-The last three assume that the saved data starts out sound: no two traces share a version, and no
-stored trace is queued. That's proved of a new store and after every change, but isn't checked of
-data that an earlier release saved.
-
-It's also proved that the code that stores a trace's messages stores them all, and that the code
-that reads them returns the same ones in the same order.
-
-It's proved that an upload is stored only if its conditions passed their check against the data as
-it is at that moment. That the check reads the two headers rightly is only tested.
-
-It's proved that the cleanup after a closed account deletes no investigation that has a teammate.
-
-**Checked as the server runs,** and not proved:
+### Checked as the server runs, and not proved
+A request or a job is stopped if it would break one of these. The proofs rely on the first.
+- A trace's line numbers go up, a new version isn't in use, and only queued messages are erased.
 - No other change deletes an investigation that has a teammate, once its lead's account is closed.
-- A trace's line numbers go up, a new version isn't already in use, and only queued messages are
-  erased. The proofs above rely on these, and a request or a job that breaks one is stopped.
-- A change edits at most 100 investigations.
-- The limits on investigations, teammates and stored files.
+- The limits on investigations, teammates, stored files and the size of one change are kept.
 
-**Only tested:**
-- Reading the CSV, and writing the JSON and the sheet.
-- That the messages stored for a trace are those of the uploaded file.
-- That a valid request is accepted, and that each answer is about the trace that was named.
-- That a timeout or a window is read as it was sent, and that a bad one is refused.
-- That setting a timeout, adding or removing a teammate, and deleting a trace take effect.
-- That the cache, which tells traces apart by their versions, never gives a stale answer, or one for
-  another trace, timeout or window.
-- That each route makes the team check before it reveals anything, such as a trace's name or an
-  investigation's title or team.
-- That a deleted trace's file and messages are erased in the end.
-- That closing an account needs its password, and that guesses at that are limited.
-- That a lead who has a teammate can't close their account, even if that one is added just then.
-- That what a closed account led alone is deleted, and that it's taken off every team.
-- That a download has the uploaded bytes, can be resumed, and is as fast whatever else is stored.
-- That the list and an upload's answer show the tag that conditions go by.
-- That an acknowledged upload survives crashes, power losses and a full disk.
-- The largest trace, through the built server.
+### Only tested
+- **Requests.** A valid request is accepted and takes effect, and a bad one is refused. The CSV, a
+  timeout, a window and an upload's conditions are read rightly, and passed on unchanged.
+- **Answers.** The JSON and the sheet are written rightly, and are about the trace that was named.
+  The cache never gives a stale answer, or one for another trace, timeout or window. The list and an
+  upload's answer show the tag that conditions go by.
+- **Privacy.** Each route makes the team check before it reveals anything, even a name or a title.
+- **Files.** The stored messages are those of the uploaded file. An acknowledged upload survives
+  crashes, power losses and a full disk, and a deleted one is erased in the end. A download has the
+  uploaded bytes, can be resumed, and is as fast whatever else is stored.
+- **Closing an account.** It needs the password, and guesses are limited. It's refused while the
+  lead has a teammate, even one who's added just then. Otherwise what they led alone is deleted, and
+  they're taken off every team.
 
-The gate leaves out the test of the limits on stored files, and the one that times downloads on a
-full server, since each writes over 1 GiB. To run them, build the server, and then:
+### Running the checks
+The first command checks the proofs. The second runs the tests, and sends the largest traces through
+the built server.
+
+    stet prove --thorough
+    stet test --thorough --scripts
+
+They leave out the test of the limits on stored files, and the one that times downloads on a full
+server, since each writes over 1 GiB. To run those, build the server, and then:
 
     for script in slow/*.stet; do
       DATA=$(mktemp -d) PROGRAM=tmp/main PORT=8090 URL=http://127.0.0.1:8090 stet run $script
