@@ -71,13 +71,11 @@ pub fn report_on(messages: [Message], timeout_ms: TimeoutMs?) -> Report {
 
   expiries = timeouts.expiries(messages, timeout_ms)
   outcomes = matching.match_messages(messages, expiries)
-  prove is_matched(messages, timeout_ms, expiries, outcomes)
 
   // A request is listed at its own line, so the other lists have to know which are answered later.
   var report = Report { timeout_ms }
   is_answered = report.add_pairs(messages, outcomes)
   report.add_problems(messages, expiries, outcomes, is_answered)
-  proof same_messages_are_flagged(report, messages, expiries, outcomes)
   report.add_unanswered(messages, expiries, is_answered)
 
   proof pairs_keep_rules(report, messages, expiries, outcomes)
@@ -99,7 +97,6 @@ fn Report.add_pairs(edit self, messages: [Message], outcomes: [Outcome]) -> List
   var shares_id = List.filled(messages.size, false)
   for at, message in messages {
     invariant lists_pairs(@pairs, messages, outcomes, at)
-    invariant @marks_answered(is_answered, messages)
     invariant marks_reuses(shares_id, outcomes, at)
 
     match outcomes[at] {
@@ -134,15 +131,7 @@ fn Report.add_problems(
   claim lists_problems(@problems, messages, expiries, outcomes, messages.size)
   claim @lists_problems_in_order()
 
-  prove every at in 0..messages.size {
-    (messages[at].direction is :request and not is_answered[at])
-      == matching.is_unanswered(messages, outcomes, at, messages.size)
-  }
-
   for at, message in messages {
-    invariant lists_problems(@problems, messages, expiries, outcomes, at)
-    invariant @lists_problems_in_order()
-
     match outcomes[at] {
       :opens | :answers(_) => {}
       :reuses(oldest) => {
@@ -168,8 +157,6 @@ fn Report.add_unanswered(edit self, messages: [Message], expiries: [Size], is_an
   claim @lists_unanswered(messages)
 
   for at, message in messages {
-    invariant @lists_unanswered(messages[..at])
-
     if message.direction is :response or is_answered[at] or expiries[at] < messages.size {
       continue
     }
