@@ -219,8 +219,8 @@ stop before the JSON or the sheet is written.
   two pairs, and every request is exactly one of paired, timed out or unanswered. Reuses, timeouts,
   `late_for` and `ambiguous` are marked exactly as described above.
 - **Entries and figures.** Each entry shows its own messages, in trace order. A latency is the time
-  between its two messages, and is never negative or over the timeout. A report's pages, totals and
-  latency figures are right for its entries.
+  between its two messages, and is never over the timeout. It's missing exactly when the response
+  has the earlier timestamp. A report's pages, totals and latency figures are right for its entries.
 - **Windows** (src/window_rules.stet). A narrowed report has exactly the entries described above,
   unchanged. It hides no message in the window, and no pair or timed-out request whose time was
   running at any moment of it.
@@ -242,7 +242,8 @@ stop before the JSON or the sheet is written.
 ### Checked as the server runs, and not proved
 A request or a job is stopped if it would break one of these. The proofs rely on the first.
 - A trace's line numbers go up, a new version isn't in use, and only queued messages are erased.
-- No other change deletes an investigation that has a teammate, once its lead's account is closed.
+- Once a lead's account is closed, no change at all deletes an investigation of theirs that has a
+  teammate. Only the cleanup is proved not to.
 - The limits on investigations, teammates, stored files and the size of one change are kept.
 
 ### Only tested
